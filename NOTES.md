@@ -1,0 +1,23 @@
+# Notes
+
+## Open questions
+- **Is a quota a reservation?** SPEC.md doesn't say. Here it's only a ceiling: quotas may add up to
+  more than the region, and a call that's within its quota is refused if no gap is large enough. So
+  one component can crowd out another's new blocks and claims, by filling or fragmenting the region.
+- **Does a second claim on the same block cost more?** Here it doesn't. A component pays for a block
+  once and for one record, however many claims it has on it, and must release each of them.
+- **May a claimant write to the block?** Here it may. A claim keeps the memory, and doesn't freeze
+  what's in it.
+
+## Rules that must always hold
+1. A block lives, with its bytes intact, until its owner and every claimant have let go. Then its
+   memory can be used again.
+2. Nothing that another component does, even being removed, raises my charge or cancels my claims.
+3. I'm charged for just the blocks that I keep alive and my claim records, and never past my quota.
+   A claim is refused if the block and its record wouldn't fit, and a refusal changes nothing.
+4. An address anywhere in a block finds that block. Once the block is gone it finds nothing, even if
+   the memory has been reused.
+5. The answer to "who keeps this block alive?" names everyone who does, and nobody else.
+6. Removing a component gives up all that it held, in time proportional to its own holdings.
+7. Nothing that a component passes in or writes can crash the heap, damage its records, or reach the
+   bytes of a block that the component doesn't keep.
