@@ -1,0 +1,162 @@
+// The region's bytes, and an allocator that cuts them into chunks. It's a two-level segregated fit
+// (TLSF): free gaps are kept in a list for each size class, and bitmaps say which lists have any.
+//
+// Every chunk starts with a 4-byte tag, which has its size and two flags. The rest of a chunk
+// that's in use belongs to the caller. A gap is laid out as
+//
+//     tag | next gap | previous gap | ... | size
+//
+// and the size at its end lets the chunk after it find its start. Two gaps are never adjacent.
+
+import ./size_class { SizeClass, class_count, class_of, granule }
+
+// The position of a chunk's first byte.
+pub type Chunk = u32
+
+// Ends a list. No chunk starts at 0, and the granule there is spare, so code may set the links of
+// `nil` without a test. Its tag always says that its size is 0.
+pub const nil: Chunk = 0
+
+// Positions have 32 bits, and there's a spare granule at each end of the region.
+pub const max_capacity = (1 << 32) - 2 * granule
+
+pub type Capacity = Int where 0 <= it <= max_capacity
+
+// The offset of a word in a chunk's first 32 bytes.
+pub type Field = Int where 0 <= it <= 28
+
+const tag: Field = 0
+const next_gap: Field = 4
+const previous_gap: Field = 8
+
+const is_gap: u32 = 1
+const follows_gap: u32 = 2
+const size_mask: u32 = 0xffff_fff0
+
+pub type Region {
+  pub bytes: List<u8>,
+  pub readonly free_bytes: Int = 0,
+  first_gaps: [Chunk; class_count] = [nil; class_count],
+  // A bit for each class that has a gap. The extra word lets a search start past the last class.
+  class_bits: [u64; class_count / 64 + 1] = [0; class_count / 64 + 1],
+  // A bit for each word of class_bits that isn't 0.
+  word_bits: u64 = 0,
+}
+
+// Makes a region whose chunks can add up to `capacity`, rounded down to whole granules.
+pub fn Region.new(capacity: Capacity) -> Region {
+  usable = capacity.round_down(granule)
+  var region = Region { bytes: List.filled(usable + 2 * granule, u8(0)), free_bytes: usable }
+  if usable > 0 {
+    region.add_gap(granule, u32(usable))
+    region.set(u32(granule + usable), tag, follows_gap)
+  }
+
+  region
+}
+
+pub inline fn Region.get(self, chunk: Chunk, field: Field) -> u32 {
+  @bytes.load_le32(Int(chunk) + field)
+}
+
+pub inline fn Region.set(edit self, chunk: Chunk, field: Field, value: u32) {
+  @bytes.store_le32(Int(chunk) + field, value)
+}
+
+pub inline fn Region.size_of(self, chunk: Chunk) -> u32 { @get(chunk, tag) & size_mask }
+
+// Returns a chunk of exactly this size, or none if no gap is that large. Whatever is left of the
+// gap stays free, even a single granule, so what a chunk costs never depends on who came before.
+pub fn Region.reserve(edit self, size: u32) -> Chunk? {
+  require size > 0 and size % granule == 0
+
+  chunk = try @find_gap(size)
+  gap_size = @size_of(chunk)
+  @remove_gap(chunk, gap_size)
+  @set(chunk, tag, size)
+  rest = chunk + size
+  if gap_size > size { @add_gap(rest, gap_size - size) } else { @set(rest, tag, @size_of(rest)) }
+  @free_bytes -= size
+  chunk
+}
+
+// Frees a chunk, and merges it with any gap on either side.
+pub fn Region.release(edit self, chunk: Chunk) {
+  own_tag = @get(chunk, tag)
+  var start = chunk, end = chunk + (own_tag & size_mask)
+  @free_bytes += end - start
+
+  next_tag = @get(end, tag)
+  if (next_tag & is_gap) != 0 {
+    @remove_gap(end, next_tag & size_mask)
+    end += next_tag & size_mask
+  } else {
+    @set(end, tag, next_tag | follows_gap)
+  }
+
+  if (own_tag & follows_gap) != 0 {
+    size_before = @bytes.load_le32(Int(chunk) - 4)
+    start -= size_before
+    @remove_gap(start, size_before)
+  }
+
+  @add_gap(start, end - start)
+}
+
+inline fn Region.find_gap(self, size: u32) -> Chunk? {
+  class = class_of(size)
+  var gap = @first_gaps[class]
+  if @size_of(gap) >= size { return gap }
+  if @class_above(class) is some(higher) { return @first_gaps[higher] }
+
+  // Plain TLSF gives up here, and so refuses some requests that fit. Only a class of mixed sizes,
+  // from 1 KiB up, has anything to search.
+  while gap != nil {
+    if @size_of(gap) >= size { return gap }
+    gap = @get(gap, next_gap)
+  }
+
+  none
+}
+
+// Returns the lowest class above this one that has a gap.
+inline fn Region.class_above(self, class: SizeClass) -> SizeClass? {
+  lowest = class + 1
+  same_word = @class_bits[lowest / 64] >> (lowest % 64)
+  if same_word != 0 { return lowest + same_word.trailing_zeros() }
+
+  later_words = @word_bits >> (lowest / 64 + 1)
+  if later_words == 0 { return none }
+  word = lowest / 64 + 1 + later_words.trailing_zeros()
+  word * 64 + @class_bits[word].trailing_zeros()
+}
+
+inline fn Region.add_gap(edit self, gap: Chunk, size: u32) {
+  class = class_of(size)
+  next = @first_gaps[class]
+  @set(gap, tag, size | is_gap)
+  @set(gap, next_gap, next)
+  @set(gap, previous_gap, nil)
+  @bytes.store_le32(Int(gap) + size - 4, size)
+  @set(next, previous_gap, gap)
+  @first_gaps[class] = gap
+  @class_bits[class / 64] |= u64(1) << (class % 64)
+  @word_bits |= u64(1) << (class / 64)
+}
+
+inline fn Region.remove_gap(edit self, gap: Chunk, size: u32) {
+  next = @get(gap, next_gap)
+  previous = @get(gap, previous_gap)
+  @set(next, previous_gap, previous)
+  if previous != nil {
+    @set(previous, next_gap, next)
+    return
+  }
+
+  class = class_of(size)
+  @first_gaps[class] = next
+  if next == nil {
+    @class_bits[class / 64] &= ~(u64(1) << (class % 64))
+    if @class_bits[class / 64] == 0 { @word_bits &= ~(u64(1) << (class / 64)) }
+  }
+}

@@ -1,0 +1,79 @@
+import random
+
+data Span { start: Int, size: Int }
+
+// The plain version of the allocator's state: the spaces between the chunks that are in use.
+fn spaces_between(used: [Span], capacity: Int) -> List<Span> {
+  var spaces = List<Span>(), at = 16
+  for span in used.sorted_by(each => each.start) + [Span { start: 16 + capacity, size: 0 }] {
+    expect span.start >= at
+    if span.start > at { spaces.push(Span { start: at, size: span.start - at }) }
+    at = span.start + span.size
+  }
+
+  spaces
+}
+
+// Returns the gaps on the free lists, after checking their links and the bitmaps.
+fn Region.listed_gaps(self) -> List<Span> {
+  var gaps = List<Span>()
+  for class, first in @first_gaps {
+    expect ((@class_bits[class / 64] >> (class % 64)) & 1) == u64(first != nil)
+    var gap = first, previous = nil
+    while gap != nil {
+      expect class_of(@size_of(gap)) == class and @get(gap, previous_gap) == previous
+      gaps.push(Span { start: gap, size: @size_of(gap) })
+      (previous, gap) = (gap, @get(gap, next_gap))
+    }
+  }
+
+  for word, bits in @class_bits { expect ((@word_bits >> word) & 1) == u64(bits != 0) }
+  gaps.sorted_by(gap => gap.start)
+}
+
+test "chunks never overlap, gaps merge, and a request fails only if no gap fits" (seed: u32) {
+  capacity = 40_000
+  var rng = random.new(seed), region = Region.new(capacity), used = List<Span>()
+  for _ in 0..100 {
+    if not used.is_empty() and rng.chance(0.4) {
+      region.release(u32(used.swap_remove(rng.below(used.size)).start))
+    } else {
+      size = 16 * (1 + rng.below(if rng.chance(0.5) { 4 } else { 400 }))
+      fits = spaces_between(used, capacity).any(space => space.size >= size)
+      reserved = region.reserve(u32(size))
+      expect (reserved is not none) == fits
+      if reserved is some(chunk) {
+        expect region.size_of(chunk) == size
+        region.bytes[Int(chunk) + 4..Int(chunk) + size].fill(0xff)
+        used.push(Span { start: chunk, size })
+      }
+    }
+
+    expect region.listed_gaps() == spaces_between(used, capacity)
+    expect region.free_bytes == capacity - used.sum(span => span.size)
+  }
+}
+
+test "one chunk can take the whole region" {
+  capacity = each(16, 1008, 1040, 65_552)
+  var region = Region.new(capacity + 15)
+  chunk = try region.reserve(u32(capacity))
+  expect region.reserve(16) is none
+  region.release(chunk)
+  expect region.reserve(u32(capacity)) == chunk
+}
+
+test "a gap that fits is found behind a smaller one of its class" {
+  var region = Region.new(1040 + 16 + 1024)
+  larger = try region.reserve(1040)
+  _ = try region.reserve(16)
+  smaller = try region.reserve(1024)
+  region.release(larger)
+  region.release(smaller)
+  expect region.reserve(1040) == larger
+}
+
+test "a region of less than a granule has no room" {
+  var region = Region.new(each(0, 15))
+  expect region.reserve(16) is none and region.reserve(0xffff_fff0) is none
+}
