@@ -1,0 +1,57 @@
+// The table of components, with each one's quota and charge. It's kept apart from the region, so a
+// component that fills the region can't stop the host from adding another.
+
+import ./region { Chunk, nil }
+
+// The authority to act as a component, so show it to no other. Its `id` is only a name, and is safe
+// to share. A heap never uses an id twice.
+pub type Component { pub readonly slot: u32, pub readonly id: Int }
+
+Component is Equal
+
+// A component's quota, and how much of it is in use, in bytes.
+pub data Usage { quota: Size, charge: Size }
+
+pub data Account {
+  id: Int,
+  quota: Size,
+  charge: Size = 0,
+  // The heads of the lists of its holdings, which are linked through the region.
+  first_block: Chunk = nil,
+  first_claim: Chunk = nil,
+}
+
+// A vacant slot names the next one.
+type Slot = open(Account) | vacant(u32?)
+
+pub type Accounts { slots: List<Slot> = [], first_vacant: u32? = none, last_id: Int = 0 }
+
+pub fn Accounts.new() -> Accounts { Accounts {} }
+
+// Reuses a vacant slot if there is one, so slots stay below the most components there have been.
+pub fn Accounts.open(edit self, quota: Size) -> Component {
+  @last_id += 1
+  account = Account { id: @last_id, quota }
+  if @first_vacant is some(slot) {
+    :vacant(next) = @slots[slot] else panic("the vacant list has only vacant slots")
+    @first_vacant = next
+    @slots[slot] = :open(account)
+    return Component { slot, id: @last_id }
+  }
+
+  @slots.push(:open(account))
+  Component { slot: u32(@slots.size - 1), id: @last_id }
+}
+
+// Returns the account as it was, or none if it had already been closed.
+pub fn Accounts.close(edit self, component: Component) -> Account? {
+  account = copy try @get(component)
+  @slots[component.slot] = :vacant(@first_vacant)
+  @first_vacant = component.slot
+  account
+}
+
+pub fn Accounts.get(self, component: Component) -> edit Account? {
+  edit slot = try @slots.get(component.slot)
+  if edit slot is :open(account) and account.id == component.id { account } else { none }
+}
