@@ -6,31 +6,43 @@
 pub module
 
 import ./core/accounts { Accounts }
-import ./core/region { Region }
+import ./core/address
+import ./core/region
+import ./core/store { Store }
 
 pub type Component = accounts.Component
 pub type Usage = accounts.Usage
+pub type Address = address.Address
 
 // The size of a region in bytes, which can be up to 4 GiB less 32.
 pub type Capacity = region.Capacity
 
 // Why a call was refused. A call that's refused changes nothing.
-pub type Refusal = no_such_component
-
-Refusal is Shown {
-  fn text(self) -> Text {
-    match self {
-      :no_such_component => "the component has been removed"
-    }
-  }
+pub table Refusal   | message: Str {
+  no_such_component | "the component has been removed"
+  no_such_block     | "the address isn't inside a live block"
+  negative_size     | "the size is negative"
+  over_quota        | "the component's quota would be exceeded"
+  no_room           | "the region has no gap that's large enough"
+  not_owner         | "the component doesn't own the block"
+  not_keeper        | "the component neither owns the block nor has a claim on it"
+  out_of_bounds     | "the bytes run past the end of the block"
 }
 
+Refusal is Shown {
+  fn text(self) -> Text { @message }
+}
+
+// What a component is charged for keeping a block of this size alive: the size rounded up to 16,
+// and a header of 32 bytes.
+pub fn block_cost(size: Size) -> Int { store.block_cost(size) }
+
 // It's unique because a silent copy would duplicate the whole region, and every handle's meaning.
-pub unique type ClaimHeap { accounts: Accounts, region: Region }
+pub unique type ClaimHeap { accounts: Accounts, store: Store }
 
 // Makes a heap whose blocks and claim records can add up to `capacity` bytes.
 pub fn ClaimHeap.new(capacity: Capacity) -> ClaimHeap {
-  ClaimHeap { accounts: Accounts.new(), region: Region.new(capacity) }
+  ClaimHeap { accounts: Accounts.new(), store: Store.new(capacity) }
 }
 
 // Adds a component that may be charged up to `quota` bytes. No memory is set aside for it.
@@ -40,6 +52,43 @@ pub fn ClaimHeap.remove_component(edit self, component: Component) fails Refusal
   _ = @accounts.close(component) else fail :no_such_component
 }
 
+// Makes a block of zeros that the component owns, and returns the address of its first byte.
+pub fn ClaimHeap.allocate(edit self, owner: Component, size: Int) -> Address fails Refusal {
+  edit account = @accounts.get(owner) else fail :no_such_component
+  if size < 0 { fail :negative_size }
+  if size > account.quota or not account.can_afford(block_cost(size)) { fail :over_quota }
+  start = @store.add_block(owner.slot, edit account.first_block, size) else fail :no_room
+  account.charge += block_cost(size)
+  start
+}
+
+// Lets go of a block as its owner, by any address in it.
+pub fn ClaimHeap.free(edit self, owner: Component, target: Address) fails Refusal {
+  edit account = @accounts.get(owner) else fail :no_such_component
+  block = @store.find(target) else fail :no_such_block
+  if not @store.is_owner(block, owner.slot) { fail :not_owner }
+  account.charge -= @store.cost_of(block)
+  @store.disown(block, edit account.first_block)
+}
+
+// Returns `size` bytes from an address on, to read or to change in place. The component has to be
+// keeping the block alive.
+pub fn ClaimHeap.bytes(self, keeper: Component, target: Address, size: Int) -> edit [u8]
+    fails Refusal {
+  if @accounts.get(keeper) is none { fail :no_such_component }
+  block = @store.find(target) else fail :no_such_block
+  if not @store.is_owner(block, keeper.slot) { fail :not_keeper }
+  if size < 0 { fail :negative_size }
+  end = @store.start_of(block).position + @store.size_of(block)
+  if size > end - target.position { fail :out_of_bounds }
+  @store.bytes(target.position, size)
+}
+
+// Copies bytes into a block that the component is keeping alive.
+pub fn ClaimHeap.write(edit self, keeper: Component, target: Address, source: [u8]) fails Refusal {
+  @bytes(keeper, target, source.size).copy_from(source)
+}
+
 // Returns none if the component has been removed.
 pub fn ClaimHeap.usage(self, component: Component) -> Usage? {
   account = try @accounts.get(component)
@@ -47,4 +96,4 @@ pub fn ClaimHeap.usage(self, component: Component) -> Usage? {
 }
 
 // The bytes of the region that no block or record is using. They may be in several gaps.
-pub fn ClaimHeap.free_bytes(self) -> Int { @region.free_bytes }
+pub fn ClaimHeap.free_bytes(self) -> Int { @store.free_bytes() }

@@ -21,6 +21,8 @@ pub data Account {
   first_claim: Chunk = nil,
 }
 
+pub fn Account.can_afford(self, cost: Int) -> Bool { cost <= @quota - @charge }
+
 // A vacant slot names the next one.
 type Slot = open(Account) | vacant(u32?)
 
