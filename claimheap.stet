@@ -7,7 +7,7 @@ pub module
 
 import ./core/accounts { Accounts }
 import ./core/address
-import ./core/region
+import ./core/region { Chunk }
 import ./core/store { Store }
 
 pub type Component = accounts.Component
@@ -25,6 +25,8 @@ pub table Refusal   | message: Str {
   over_quota        | "the component's quota would be exceeded"
   no_room           | "the region has no gap that's large enough"
   not_owner         | "the component doesn't own the block"
+  not_claimed       | "the component has no claim on the block"
+  too_many_claims   | "the component already has 4,294,967,295 claims on the block"
   not_keeper        | "the component neither owns the block nor has a claim on it"
   out_of_bounds     | "the bytes run past the end of the block"
 }
@@ -36,6 +38,9 @@ Refusal is Shown {
 // What a component is charged for keeping a block of this size alive: the size rounded up to 16,
 // and a header of 32 bytes.
 pub fn block_cost(size: Size) -> Int { store.block_cost(size) }
+
+// What a component is charged for the record of its claims on one block.
+pub const record_cost = store.record_size
 
 // It's unique because a silent copy would duplicate the whole region, and every handle's meaning.
 pub unique type ClaimHeap { accounts: Accounts, store: Store }
@@ -62,13 +67,50 @@ pub fn ClaimHeap.allocate(edit self, owner: Component, size: Int) -> Address fai
   start
 }
 
-// Lets go of a block as its owner, by any address in it.
+// Lets go of a block as its owner, by any address in it. The block lives on if it has claims.
 pub fn ClaimHeap.free(edit self, owner: Component, target: Address) fails Refusal {
   edit account = @accounts.get(owner) else fail :no_such_component
   block = @store.find(target) else fail :no_such_block
   if not @store.is_owner(block, owner.slot) { fail :not_owner }
-  account.charge -= @store.cost_of(block)
+  if @store.record_of(block, owner.slot) is none { account.charge -= @store.cost_of(block) }
   @store.disown(block, edit account.first_block)
+}
+
+// Keeps a block alive until the claim is released, from any address in it. The claimant is charged
+// for a record and for the whole block, but never twice for either.
+pub fn ClaimHeap.claim(edit self, claimant: Component, target: Address) fails Refusal {
+  edit account = @accounts.get(claimant) else fail :no_such_component
+  block = @store.find(target) else fail :no_such_block
+  if @store.record_of(block, claimant.slot) is some(record) {
+    count = @store.count_of(record).checked_add(1) else fail :too_many_claims
+    @store.set_count(record, count)
+    return
+  }
+
+  cost = claim_cost(@store, block, claimant)
+  if not account.can_afford(cost) { fail :over_quota }
+  if not @store.add_record(block, claimant.slot, edit account.first_claim) { fail :no_room }
+  account.charge += cost
+}
+
+// Undoes one of the component's claims on a block, by any address in it.
+pub fn ClaimHeap.release(edit self, claimant: Component, target: Address) fails Refusal {
+  edit account = @accounts.get(claimant) else fail :no_such_component
+  block = @store.find(target) else fail :no_such_block
+  record = @store.record_of(block, claimant.slot) else fail :not_claimed
+  count = @store.count_of(record)
+  if count > 1 {
+    @store.set_count(record, count - 1)
+    return
+  }
+
+  account.charge -= claim_cost(@store, block, claimant)
+  @store.remove_record(record, edit account.first_claim)
+}
+
+// What a first claim adds to a component's charge. An owner is already paying for the block.
+inline fn claim_cost(blocks: Store, block: Chunk, claimant: Component) -> Int {
+  record_cost + if blocks.is_owner(block, claimant.slot) { 0 } else { Int(blocks.cost_of(block)) }
 }
 
 // Returns `size` bytes from an address on, to read or to change in place. The component has to be
@@ -77,7 +119,9 @@ pub fn ClaimHeap.bytes(self, keeper: Component, target: Address, size: Int) -> e
     fails Refusal {
   if @accounts.get(keeper) is none { fail :no_such_component }
   block = @store.find(target) else fail :no_such_block
-  if not @store.is_owner(block, keeper.slot) { fail :not_keeper }
+  is_keeper =
+    @store.is_owner(block, keeper.slot) or @store.record_of(block, keeper.slot) is not none
+  if not is_keeper { fail :not_keeper }
   if size < 0 { fail :negative_size }
   end = @store.start_of(block).position + @store.size_of(block)
   if size > end - target.position { fail :out_of_bounds }

@@ -85,3 +85,92 @@ test "no size is too large or too small to be refused" {
   expect heap.allocate(owner, each(993, (1 << 32) - 48, (1 << 32) - 32, 1 << 32)) fails :no_room
   expect heap.charge(owner) == 0
 }
+
+test "a claim from the middle keeps the whole block until the last claimant lets go" {
+  var heap = ClaimHeap.new(8192)
+  owner = heap.add_component(8192)
+  first = heap.add_component(8192)
+  second = heap.add_component(8192)
+  block = heap.allocate(owner, 4000)
+  heap.write(owner, block, "hello")
+  heap.claim(first, block.plus(3999))
+  expect heap.charge(owner) == 4032 and heap.charge(first) == 4064
+
+  heap.free(owner, block)
+  expect heap.charge(owner) == 0 and heap.charge(first) == 4064
+  expect heap.bytes(owner, block, 5) fails :not_keeper
+  expect heap.free(owner, block) fails :not_owner
+  expect heap.release(owner, block) fails :not_claimed
+
+  heap.claim(second, block.plus(2000))
+  heap.release(first, block)
+  expect heap.bytes(second, block, 5).utf8() == "hello"
+  heap.release(second, block.plus(1))
+  expect heap.free_bytes() == 8192
+  expect heap.claim(first, block) fails :no_such_block
+}
+
+test "a claim needs quota for the block and its record, to the byte" {
+  var heap = ClaimHeap.new(1024)
+  block = heap.allocate(heap.add_component(1024), 100)
+  short = heap.add_component(each(0, 32, 144, 175))
+  exact = heap.add_component(176)
+  expect heap.claim(short, block) fails :over_quota
+  expect heap.charge(short) == 0 and heap.free_bytes() == 1024 - 144
+  heap.claim(exact, block)
+  expect heap.charge(exact) == 176 and heap.free_bytes() == 1024 - 176
+}
+
+test "a record needs room in the region, and letting go never does" {
+  var heap = ClaimHeap.new(176)
+  owner = heap.add_component(1024)
+  early = heap.add_component(1024)
+  late = heap.add_component(1024)
+  block = heap.allocate(owner, 100)
+  heap.claim(early, block)
+  expect heap.claim(late, block) fails :no_room
+  expect heap.charge(late) == 0
+  heap.free(owner, block)
+  heap.release(early, block)
+  expect heap.free_bytes() == 176
+}
+
+test "repeated claims are charged once, and each needs its release" {
+  var heap = ClaimHeap.new(1024)
+  owner = heap.add_component(144)
+  borrower = heap.add_component(176)
+  block = heap.allocate(owner, 100)
+  for offset in 0..3 { heap.claim(borrower, block.plus(offset)) }
+  heap.free(owner, block)
+  for _ in 0..3 {
+    expect heap.charge(borrower) == 176
+    heap.release(borrower, block)
+  }
+
+  expect heap.charge(borrower) == 0 and heap.free_bytes() == 1024
+}
+
+test "an owner that claims its own block pays for it once, until it has let go both ways" {
+  var heap = ClaimHeap.new(1024)
+  owner = heap.add_component(176)
+  block = heap.allocate(owner, 100)
+  heap.claim(owner, block)
+  heap.free(owner, block)
+  expect heap.free(owner, block) fails :not_owner
+  expect heap.charge(owner) == 176
+  heap.release(owner, block)
+  expect heap.charge(owner) == 0 and heap.free_bytes() == 1024
+}
+
+// No test could make this many claims, so it starts just short of the limit.
+test "a count of claims can't wrap around" {
+  var heap = ClaimHeap.new(1024)
+  owner = heap.add_component(1024)
+  block = heap.allocate(owner, 1)
+  heap.claim(owner, block)
+  record = try heap.store.record_of(try heap.store.find(block), owner.slot)
+  heap.store.set_count(record, 0xffff_fffe)
+  heap.claim(owner, block)
+  expect heap.claim(owner, block) fails :too_many_claims
+  expect heap.store.count_of(record) == 0xffff_ffff
+}

@@ -1,18 +1,30 @@
 // The blocks in the region, and who keeps each alive. It knows components only by their slots, and
 // nothing of quotas. A block's bytes follow a header:
 //
-//     tag | owner | previous holding | next holding | size | unused | serial number (8 bytes)
+//     tag | owner | previous holding | next holding | size | claim tree | serial number (8 bytes)
+//
+// A component that has claims on a block has one record for them all:
+//
+//     tag | claimant | previous holding | next holding | block | count | left | right
 
 import ./address { Address }
 import ./block_index { BlockIndex }
+import ./claim_tree
 import ./holdings { holder }
-import ./region { Capacity, Chunk, Field, Region }
+import ./region { Capacity, Chunk, Field, Region, nil }
 import ./size_class { granule }
 
 pub const header_size = 32
+pub const record_size = 32
 
 const requested_size: Field = 16
 const serial_number: Field = 24
+
+const claimed_block: Field = 16
+const claim_count: Field = 20
+
+// The owner of a block that has been freed, and that only claims keep alive.
+const nobody: u32 = 0xffff_ffff
 
 pub type Store { memory: Region, index: BlockIndex, last_serial: u64 = 0 }
 
@@ -33,6 +45,7 @@ pub fn Store.add_block(edit self, owner: u32, edit first_block: Chunk, size: Siz
   @last_serial += 1
   holdings.link(edit @memory, edit first_block, block, owner)
   @memory.set(block, requested_size, u32(size))
+  @memory.set(block, claim_tree.root, nil)
   @memory.bytes.store_le64(Int(block) + serial_number, @last_serial)
   @memory.bytes[Int(block) + header_size..Int(block) + cost].fill(0)
   @index.add(block, cost)
@@ -42,8 +55,46 @@ pub fn Store.add_block(edit self, owner: u32, edit first_block: Chunk, size: Siz
 // Ends the owner's hold on a block.
 pub fn Store.disown(edit self, block: Chunk, edit first_block: Chunk) {
   holdings.unlink(edit @memory, edit first_block, block)
-  @index.remove(block)
-  @memory.release(block)
+  @memory.set(block, holder, nobody)
+  @free_if_unkept(block)
+}
+
+// Records a component's first claim on a block, and returns false if there's no room.
+pub fn Store.add_record(edit self, block: Chunk, claimant: u32, edit first_claim: Chunk) -> Bool {
+  record = @memory.reserve(record_size) else return false
+  holdings.link(edit @memory, edit first_claim, record, claimant)
+  @memory.set(record, claimed_block, block)
+  @memory.set(record, claim_count, 1)
+  claim_tree.insert(edit @memory, claim_tree.search(@memory, block, claimant), record)
+  true
+}
+
+// Ends all the claims that a record counts.
+pub fn Store.remove_record(edit self, record: Chunk, edit first_claim: Chunk) {
+  block = @memory.get(record, claimed_block)
+  claim_tree.remove(edit @memory, claim_tree.search(@memory, block, @memory.get(record, holder)))
+  holdings.unlink(edit @memory, edit first_claim, record)
+  @memory.release(record)
+  @free_if_unkept(block)
+}
+
+// This is the only place where a block ends.
+inline fn Store.free_if_unkept(edit self, block: Chunk) {
+  if @memory.get(block, holder) == nobody and @memory.get(block, claim_tree.root) == nil {
+    @index.remove(block)
+    @memory.release(block)
+  }
+}
+
+pub inline fn Store.record_of(self, block: Chunk, claimant: u32) -> Chunk? {
+  record = claim_tree.search(@memory, block, claimant).record(@memory)
+  if record == nil { none } else { record }
+}
+
+pub inline fn Store.count_of(self, record: Chunk) -> u32 { @memory.get(record, claim_count) }
+
+pub inline fn Store.set_count(edit self, record: Chunk, count: u32) {
+  @memory.set(record, claim_count, count)
 }
 
 // Returns the live block that an address came from, if the address is still inside it.
