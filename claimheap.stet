@@ -53,8 +53,11 @@ pub fn ClaimHeap.new(capacity: Capacity) -> ClaimHeap {
 // Adds a component that may be charged up to `quota` bytes. No memory is set aside for it.
 pub fn ClaimHeap.add_component(edit self, quota: Size) -> Component { @accounts.open(quota) }
 
+// Frees all of a component's blocks and releases all of its claims, in time proportional to their
+// number. Blocks that others keep alive stay as they are. Its handle is refused from then on.
 pub fn ClaimHeap.remove_component(edit self, component: Component) fails Refusal {
-  _ = @accounts.close(component) else fail :no_such_component
+  account = @accounts.close(component) else fail :no_such_component
+  @store.remove_holdings(account.first_block, account.first_claim)
 }
 
 // Makes a block of zeros that the component owns, and returns the address of its first byte.

@@ -174,3 +174,38 @@ test "a count of claims can't wrap around" {
   expect heap.claim(owner, block) fails :too_many_claims
   expect heap.store.count_of(record) == 0xffff_ffff
 }
+
+test "removing a component lets go of all that it held, and of nothing else" {
+  var heap = ClaimHeap.new(4096)
+  leaver = heap.add_component(4096)
+  stayer = heap.add_component(4096)
+  unshared = heap.allocate(leaver, 16)
+  lent = heap.allocate(leaver, 16)
+  borrowed = heap.allocate(stayer, 16)
+  abandoned = heap.allocate(stayer, 16)
+  heap.write(leaver, lent, "lent")
+  heap.claim(stayer, lent)
+  for block in [unshared, lent, borrowed, borrowed, abandoned] { heap.claim(leaver, block) }
+  heap.free(stayer, abandoned)
+
+  heap.remove_component(leaver)
+  expect heap.charge(stayer) == 48 + 80 and heap.free_bytes() == 4096 - 48 - 80
+  expect heap.bytes(stayer, lent, 4).utf8() == "lent"
+  expect heap.claim(stayer, each(unshared, abandoned)) fails :no_such_block
+  expect heap.claim(leaver, borrowed) fails :no_such_component
+}
+
+test "a component inherits nothing from the one whose slot it takes" {
+  var heap = ClaimHeap.new(1024)
+  leaver = heap.add_component(1024)
+  borrower = heap.add_component(1024)
+  block = heap.allocate(leaver, 16)
+  heap.claim(leaver, block)
+  heap.claim(borrower, block)
+  heap.remove_component(leaver)
+  heir = heap.add_component(1024)
+  expect heir.slot == leaver.slot
+  expect heap.free(heir, block) fails :not_owner
+  expect heap.release(heir, block) fails :not_claimed
+  expect heap.bytes(heir, block, 1) fails :not_keeper
+}

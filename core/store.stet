@@ -78,6 +78,13 @@ pub fn Store.remove_record(edit self, record: Chunk, edit first_claim: Chunk) {
   @free_if_unkept(block)
 }
 
+// Lets go of everything on a component's two lists, and looks at no other holding.
+pub fn Store.remove_holdings(edit self, first_block: Chunk, first_claim: Chunk) {
+  var block = first_block, record = first_claim
+  while block != nil { @disown(copy block, edit block) }
+  while record != nil { @remove_record(copy record, edit record) }
+}
+
 // This is the only place where a block ends.
 inline fn Store.free_if_unkept(edit self, block: Chunk) {
   if @memory.get(block, holder) == nobody and @memory.get(block, claim_tree.root) == nil {
