@@ -17,6 +17,17 @@ pub type Address = address.Address
 // The size of a region in bytes, which can be up to 4 GiB less 32.
 pub type Capacity = region.Capacity
 
+// A live block, and who keeps it alive. Components are named by their ids, so that showing this to
+// one of them doesn't let it act as another.
+pub data Block {
+  start: Address,
+  size: Size,
+  owner: Int?,  // This is none once the owner has freed the block, or has been removed.
+  claimants: List<Claimant>,  // In order of id.
+}
+
+pub data Claimant { id: Int, claims: Int }
+
 // Why a call was refused. A call that's refused changes nothing.
 pub table Refusal   | message: Str {
   no_such_component | "the component has been removed"
@@ -134,6 +145,33 @@ pub fn ClaimHeap.bytes(self, keeper: Component, target: Address, size: Int) -> e
 // Copies bytes into a block that the component is keeping alive.
 pub fn ClaimHeap.write(edit self, keeper: Component, target: Address, source: [u8]) fails Refusal {
   @bytes(keeper, target, source.size).copy_from(source)
+}
+
+// Says who keeps the block at an address alive, or returns none if there's no such block.
+pub fn ClaimHeap.block(self, target: Address) -> Block? { @describe(try @store.find(target)) }
+
+// Says who keeps each block alive, in order of position. It's for the host, since it gives an
+// address for every block.
+pub fn ClaimHeap.blocks(self) -> List<Block> { @store.blocks().map(block => @describe(block)) }
+
+fn ClaimHeap.describe(self, block: Chunk) -> Block {
+  var claimants =
+    @store.claims_on(block).map(((slot, claims)) => Claimant { id: @accounts.id_in(slot), claims })
+  claimants.sort_by(claimant => claimant.id)
+
+  Block {
+    start: @store.start_of(block),
+    size: @store.size_of(block),
+    owner: @store.owner_of(block).map(slot => @accounts.id_in(slot)),
+    claimants,
+  }
+}
+
+// Turns a bare position, such as one that a device reports, into an address in whichever block is
+// there now. It's for the host, since a component could reach any block by guessing numbers.
+pub fn ClaimHeap.address_at(self, position: Int) -> Address? {
+  start = @store.start_of(try @store.block_around(position))
+  start.plus(position - start.position)
 }
 
 // Returns none if the component has been removed.

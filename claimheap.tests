@@ -209,3 +209,50 @@ test "a component inherits nothing from the one whose slot it takes" {
   expect heap.release(heir, block) fails :not_claimed
   expect heap.bytes(heir, block, 1) fails :not_keeper
 }
+
+test "it says who keeps each block alive" {
+  var heap = ClaimHeap.new(4096)
+  ann = heap.add_component(4096)
+  bo = heap.add_component(4096)
+  cy = heap.add_component(4096)
+  quiet = heap.allocate(bo, 10)
+  busy = heap.allocate(ann, 2000)
+  for claimant in [cy, bo, cy] { heap.claim(claimant, busy.plus(1500)) }
+  claimants: List<Claimant> = [Claimant { id: bo.id, claims: 1 }, Claimant { id: cy.id, claims: 2 }]
+  expect heap.blocks() == [
+    Block { start: quiet, size: 10, owner: bo.id, claimants: [] },
+    Block { start: busy, size: 2000, owner: ann.id, claimants },
+  ]
+
+  heap.remove_component(ann)
+  heap.free(bo, quiet)
+  expect heap.block(busy.plus(1999)) == Block { start: busy, size: 2000, owner: none, claimants }
+  expect heap.block(quiet) is none
+}
+
+test "a bare position finds a block's own bytes, and no header, padding, record or gap" {
+  var heap = ClaimHeap.new(4096)
+  owner = heap.add_component(4096)
+  block = heap.allocate(owner, 2001)
+  heap.claim(owner, block)
+  for position in -50..4200 {
+    offset = position - block.position
+    expect heap.address_at(position) == if 0 <= offset < 2001 { block.plus(offset) } else { none }
+  }
+
+  expect heap.address_at(each(Int.min_value(), Int.max_value())) is none
+}
+
+test "bytes that copy a freed block's header don't bring the block back" {
+  var heap = ClaimHeap.new(1024)
+  forger = heap.add_component(1024)
+  padding = heap.allocate(forger, 16)
+  victim = heap.allocate(forger, 16)
+  header = copy heap.store.bytes(victim.position - 32, 32)
+  heap.free(forger, padding)
+  heap.free(forger, victim)
+  cover = heap.allocate(forger, 200)
+  heap.write(forger, cover.plus(victim.position - 32 - cover.position), header)
+  expect heap.free(forger, victim) fails :no_such_block
+  expect heap.claim(forger, victim) fails :no_such_block
+}

@@ -57,3 +57,9 @@ pub fn Accounts.get(self, component: Component) -> edit Account? {
   edit slot = try @slots.get(component.slot)
   if edit slot is :open(account) and account.id == component.id { account } else { none }
 }
+
+// Names the holder of a block or a record.
+pub fn Accounts.id_in(self, slot: u32) -> Int {
+  :open(account) = @slots[slot] else panic("a component's holdings are removed with it")
+  account.id
+}

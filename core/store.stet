@@ -136,6 +136,18 @@ inline fn Store.serial_of(self, block: Chunk) -> u64 {
   @memory.bytes.load_le64(Int(block) + serial_number)
 }
 
+pub fn Store.blocks(self) -> List<Chunk> { @index.blocks() }
+
+pub fn Store.owner_of(self, block: Chunk) -> u32? {
+  slot = @memory.get(block, holder)
+  if slot == nobody { none } else { slot }
+}
+
+// Returns each claimant's slot, with its number of claims.
+pub fn Store.claims_on(self, block: Chunk) -> List<(u32, u32)> {
+  claim_tree.records(@memory, block).map(record => (@memory.get(record, holder), @count_of(record)))
+}
+
 // The caller checks that the range is inside a block.
 pub fn Store.bytes(self, position: Int, size: Int) -> edit [u8] {
   @memory.bytes[position..position + size]
