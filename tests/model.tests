@@ -1,0 +1,246 @@
+// Runs the heap beside a plain model that's written from SPEC.md and README.md. The model keeps no
+// totals, and works out every charge and every block's life from who holds what.
+import claimheap { Address, Block, Claimant, ClaimHeap, Component, Refusal }
+import random
+
+data Member { handle: Component, quota: Int, is_removed: Bool = false }
+
+// `claims` has a member's id once for each of its claims.
+data Buffer { start: Address, bytes: List<u8>, owner: Int?, claims: List<Int> = [] }
+
+fn Buffer.is_live(self) -> Bool { @owner is not none or not @claims.is_empty() }
+
+fn Buffer.is_kept_by(self, id: Int) -> Bool { @owner == id or @claims.has(id) }
+
+fn Buffer.is_found_at(self, offset: Int) -> Bool {
+  @is_live() and (offset == 0 or 0 <= offset < @bytes.size)
+}
+
+fn footprint(size: Int) -> Int { 32 + (size + 15) / 16 * 16 }
+
+// Removed members and dead buffers stay in the lists, so that steps go on trying their handles.
+type World {
+  heap: ClaimHeap,
+  capacity: Int,
+  members: List<Member> = [],
+  buffers: List<Buffer> = [],
+}
+
+fn World.charge(self, id: Int) -> Int {
+  @buffers.filter(buffer => buffer.is_kept_by(id)).sum(buffer => footprint(buffer.bytes.size))
+    + 32 * @buffers.count(buffer => buffer.claims.has(id))
+}
+
+// The sizes of all the blocks and records that should be in the region.
+fn World.chunks(self) -> List<Int> {
+  var sizes = List<Int>()
+  for buffer in @buffers {
+    if buffer.is_live() { sizes.push(footprint(buffer.bytes.size)) }
+    sizes.grow_by(Set.of(buffer.claims).size, 32)
+  }
+
+  sizes
+}
+
+// The model doesn't know where the gaps are. But a request can't fit in less than its size, and
+// must fit if there's too much free for every gap to be smaller. The region's own tests are exact.
+fn World.expect_room(self, size: Int, refusal: Refusal?) {
+  chunks = @chunks()
+  free = @capacity - chunks.sum()
+  if refusal is none {
+    expect free >= size
+  } else {
+    expect refusal == :no_room and free <= (chunks.size + 1) * (size - 16)
+  }
+}
+
+fn refusal_of(call: fn() fails Refusal) -> Refusal? {
+  call() catch refusal { return refusal }
+  none
+}
+
+fn World.allocate(edit self, member: Member, size: Int) {
+  var start: Address? = none
+  refusal = refusal_of(() => { start = @heap.allocate(member.handle, size) })
+  if member.is_removed {
+    expect refusal == :no_such_component
+  } else if @charge(member.handle.id) + footprint(size) > member.quota {
+    expect refusal == :over_quota
+  } else {
+    @expect_room(footprint(size), refusal)
+  }
+
+  if start is some(address) {
+    @buffers.push(Buffer {
+      start: address,
+      bytes: List.filled(size, u8(0)),
+      owner: member.handle.id,
+    })
+  }
+}
+
+type Action = claim | release | free | write
+
+fn World.act(edit self, action: Action, member: Member, number: Int, offset: Int, fill: u8) {
+  id = member.handle.id
+  var buffer = copy @buffers[number]
+  address = buffer.start.plus(offset)
+  source = List.filled(Int(fill) % 40, fill)
+  refusal = refusal_of(() => match action {
+    :claim => @heap.claim(member.handle, address)
+    :release => @heap.release(member.handle, address)
+    :free => @heap.free(member.handle, address)
+    :write => @heap.write(member.handle, address, source)
+  })
+
+  if member.is_removed or not buffer.is_found_at(offset) {
+    expect refusal == if member.is_removed { :no_such_component } else { :no_such_block }
+    return
+  }
+
+  match action {
+    :claim => {
+      extra = 32 + if buffer.is_kept_by(id) { 0 } else { footprint(buffer.bytes.size) }
+      if buffer.claims.has(id) {
+        expect refusal is none
+      } else if @charge(id) + extra > member.quota {
+        expect refusal == :over_quota
+      } else {
+        @expect_room(32, refusal)
+      }
+
+      if refusal is none { buffer.claims.push(id) }
+    }
+    :release => {
+      expect refusal == if buffer.claims.has(id) { none } else { :not_claimed }
+      if buffer.claims.find(id) is some(at) { buffer.claims.remove(at) }
+    }
+    :free => {
+      expect refusal == if buffer.owner == id { none } else { :not_owner }
+      if refusal is none { buffer.owner = none }
+    }
+    :write => if not buffer.is_kept_by(id) {
+      expect refusal == :not_keeper
+    } else if offset + source.size > buffer.bytes.size {
+      expect refusal == :out_of_bounds
+    } else {
+      expect refusal is none
+      buffer.bytes[offset..offset + source.size].copy_from(source)
+    }
+  }
+
+  @buffers[number] = buffer
+}
+
+fn World.remove(edit self, number: Int) {
+  member = copy @members[number]
+  refusal = refusal_of(() => @heap.remove_component(member.handle))
+  expect refusal == if member.is_removed { :no_such_component } else { none }
+  @members[number].is_removed = true
+  for edit buffer in @buffers {
+    if buffer.owner == member.handle.id { buffer.owner = none }
+    buffer.claims.retain(id => id != member.handle.id)
+  }
+}
+
+fn Buffer.described(self) -> Block {
+  claimants = Set.of(@claims)
+    .keys()
+    .sorted()
+    .map(id => Claimant { id, claims: @claims.count(each => each == id) })
+  Block { start: @start, size: @bytes.size, owner: @owner, claimants }
+}
+
+fn World.expect_agreement(self) {
+  live = @buffers.filter(buffer => buffer.is_live()).sorted_by(buffer => buffer.start.position)
+  expect @heap.blocks() == live.map(buffer => buffer.described())
+  expect @heap.free_bytes() == @capacity - @chunks().sum()
+  for buffer in @buffers {
+    expect (@heap.block(buffer.start) is not none) == buffer.is_live()
+  }
+
+  for member in @members {
+    charge = @heap.usage(member.handle)?.charge
+    expect charge == if member.is_removed { none } else { @charge(member.handle.id) }
+    for buffer in live {
+      if buffer.is_kept_by(member.handle.id) {
+        expect @heap.bytes(member.handle, buffer.start, buffer.bytes.size) == buffer.bytes
+      }
+    }
+  }
+}
+
+// Favors the newest few of a list, which are the likeliest to be live, so that steps collide.
+fn pick(edit rng: random.Rng, count: Int) -> Int {
+  count - 1 - rng.below(if rng.chance(0.8) { min(count, 5) } else { count })
+}
+
+fn World.add_member(edit self, edit rng: random.Rng) {
+  quota = if rng.chance(0.5) { 16 * rng.below(40) } else { rng.below(20_000) }
+  @members.push(Member { handle: @heap.add_component(quota), quota })
+}
+
+fn World.take_step(edit self, edit rng: random.Rng) {
+  actor = pick(edit rng, @members.size)
+  member = copy @members[actor]
+  roll = rng.below(100)
+  if roll < 3 {
+    @remove(actor)
+  } else if roll < 7 {
+    @add_member(edit rng)
+  } else if roll < 25 or @buffers.is_empty() {
+    @allocate(member, rng.below(if rng.chance(0.7) { 50 } else { 3000 }))
+  } else {
+    number = pick(edit rng, @buffers.size)
+    offset = rng.below(@buffers[number].bytes.size + 3) - 1
+    @act(Action.all[rng.below(4)], member, number, offset, u8(rng.below(256)))
+  }
+}
+
+test "the heap agrees with a plain model, and ends up whole" (seed: u32, is_tight: Bool) {
+  set_time_limit(120s)
+  capacity = if is_tight { 2048 } else { 1 << 18 }
+  var rng = random.new(seed), world = World { heap: ClaimHeap.new(capacity), capacity }
+  for _ in 0..4 { world.add_member(edit rng) }
+  for _ in 0..250 {
+    world.take_step(edit rng)
+    world.expect_agreement()
+  }
+
+  for number in 0..world.members.size {
+    world.remove(number)
+    world.expect_agreement()
+  }
+
+  expect world.heap.allocate(world.heap.add_component(capacity), capacity - 32) succeeds
+}
+
+// This says what a borrower is promised, and uses none of the model's rules.
+test "whatever the others do, a bystander's charge and claims stay as they were" (seed: u32) {
+  var rng = random.new(seed), heap = ClaimHeap.new(8192)
+  var others: List<Component> = [heap.add_component(8192)]
+  borrowed = [0, 1, 40, 1500].map(size => heap.allocate(others[0], size))
+  bystander = heap.add_component(8192)
+  for address in borrowed { heap.claim(bystander, address) }
+  owned = heap.allocate(bystander, 100)
+  before = heap.usage(bystander)
+
+  var addresses = borrowed + [owned]
+  for _ in 0..300 {
+    other = others[pick(edit rng, others.size)]
+    address = addresses[rng.below(addresses.size)]
+    _ = refusal_of(() => match rng.below(20) {
+      0 => heap.remove_component(other)
+      1 => others.push(heap.add_component(8192))
+      2 | 3 => addresses.push(heap.allocate(other, rng.below(500)))
+      4..=8 => heap.claim(other, address)
+      9..=14 => heap.release(other, address)
+      else => heap.free(other, address)
+    })
+
+    expect heap.usage(bystander) == before and heap.block(owned)?.owner == bystander.id
+    for kept in borrowed {
+      expect (try heap.block(kept)).claimants.has(Claimant { id: bystander.id, claims: 1 })
+    }
+  }
+}
