@@ -1,0 +1,57 @@
+// Plug-ins that run as tasks, and share one heap through the host.
+import claimheap { Address, ClaimHeap, Component, Refusal }
+import sim
+import tasks
+
+shared port Device = Host { add, remove, publish, claim, text, release, free_bytes }
+
+type Host { heap: ClaimHeap }
+
+fn Host.add(edit self) -> Component { @heap.add_component(1024) }
+
+fn Host.remove(edit self, plugin: Component) fails Refusal { @heap.remove_component(plugin) }
+
+fn Host.publish(edit self, plugin: Component) -> Address fails Refusal {
+  block = @heap.allocate(plugin, 5)
+  @heap.write(plugin, block, "frame")
+  block
+}
+
+fn Host.claim(edit self, plugin: Component, at: Address) fails Refusal { @heap.claim(plugin, at) }
+
+fn Host.text(self, plugin: Component, at: Address) -> Text fails Refusal {
+  @heap.bytes(plugin, at, 3).utf8_lossy()
+}
+
+fn Host.release(edit self, plugin: Component, at: Address) fails Refusal {
+  @heap.release(plugin, at)
+}
+
+fn Host.free_bytes(self) -> Int { @heap.free_bytes() }
+
+fn pause() { _ = tasks.sleep(Duration.from_ms(Sim.below(4))) }
+
+fn borrow(middle: Address) {
+  plugin = Device.add()
+  pause()
+  Device.claim(plugin, middle) catch :no_such_block { return }
+  pause()
+  expect Device.text(plugin, middle) == "ame"
+  Device.release(plugin, middle)
+}
+
+test "a claim that races with the owner's removal is either refused or keeps the bytes"
+    with Device = Host { heap: ClaimHeap.new(1024) } {
+  owner = Device.add()
+  middle = Device.publish(owner).plus(2)
+  simulate(only: [], () => {
+    _ = tasks.map_index(4, number => if number > 0 {
+      borrow(middle)
+    } else {
+      pause()
+      Device.remove(owner)
+    })
+  })
+
+  expect Device.free_bytes() == 1024
+}
