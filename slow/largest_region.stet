@@ -1,0 +1,44 @@
+// Runs every call at the top of the largest region, where 32-bit positions could overflow. It needs
+// over 4 GiB of memory, so it's run by hand.
+import claimheap { ClaimHeap, block_cost, record_cost }
+
+const capacity = (1 << 32) - 32
+
+fn check(holds: Bool, what: Str) {
+  if not holds { panic("it isn't true that {what}") }
+}
+
+fn main() {
+  var heap = ClaimHeap.new(capacity)
+  owner = heap.add_component(capacity)
+  borrower = heap.add_component(capacity)
+
+  whole = heap.allocate(owner, capacity - 32)
+  heap.write(owner, whole.plus(capacity - 35), "end")
+  heap.free(owner, whole.plus(capacity - 33))
+
+  // Two blocks and their records fill the region exactly.
+  size = capacity - 32 - block_cost(16) - 2 * record_cost
+  huge = heap.allocate(owner, size)
+  small = heap.allocate(owner, 16)
+  heap.write(owner, small, "top")
+  heap.claim(borrower, heap.address_at(huge.position + size - 1) else panic("no block is there"))
+  heap.claim(borrower, small.plus(15))
+  check(heap.free_bytes() == 0, "the region is full")
+  check(heap.usage(borrower)?.charge == capacity, "the borrower pays for all of it")
+
+  heap.remove_component(owner)
+  check(heap.bytes(borrower, small, 3).utf8() == "top", "a claimed block keeps its bytes")
+  check(heap.blocks().map(block => block.size) == [size, 16], "both blocks are listed")
+  heap.release(borrower, huge)
+  heap.remove_component(borrower)
+  check(heap.free_bytes() == capacity, "everything was freed")
+
+  // As many holdings as there can be.
+  hoarder = heap.add_component(capacity)
+  for _ in 0..capacity / block_cost(0) { _ = heap.allocate(hoarder, 0) }
+  start = Clock.monotonic()
+  heap.remove_component(hoarder)
+  check(heap.free_bytes() == capacity, "every empty block was freed")
+  Console.print("removed {capacity / block_cost(0)} blocks in {Clock.monotonic() - start}")
+}
