@@ -48,7 +48,11 @@ Refusal is Shown {
 
 // What a component is charged for keeping a block of this size alive: the size rounded up to 16,
 // and a header of 32 bytes.
-pub fn block_cost(size: Size) -> Int { store.block_cost(size) }
+pub fn block_cost(size: Size) -> Int {
+  claim size + 32 <= result < size + 48 and result % 16 == 0
+
+  store.block_cost(size)
+}
 
 // What a component is charged for the record of its claims on one block.
 pub const record_cost = store.record_size
@@ -62,37 +66,73 @@ pub fn ClaimHeap.new(capacity: Capacity) -> ClaimHeap {
 }
 
 // Adds a component that may be charged up to `quota` bytes. No memory is set aside for it.
-pub fn ClaimHeap.add_component(edit self, quota: Size) -> Component { @accounts.open(quota) }
+pub fn ClaimHeap.add_component(edit self, quota: Size) -> Component {
+  claim @usage(result) == Usage { quota, charge: 0 }
+  claim others_are_untouched(old self, self, result)
+
+  @accounts.open(quota)
+}
 
 // Frees all of a component's blocks and releases all of its claims, in time proportional to their
 // number. Blocks that others keep alive stay as they are. Its handle is refused from then on.
 pub fn ClaimHeap.remove_component(edit self, component: Component) fails Refusal {
+  claim @usage(component) is none
+  claim others_are_untouched(old self, self, component)
+  claim if fails { identical(self, old self) }
+  claim never allocates
+
   account = @accounts.close(component) else fail :no_such_component
   @store.remove_holdings(account.first_block, account.first_claim)
 }
 
 // Makes a block of zeros that the component owns, and returns the address of its first byte.
 pub fn ClaimHeap.allocate(edit self, owner: Component, size: Int) -> Address fails Refusal {
+  claim if (old self).usage(owner) is some(before) and size >= 0 {
+    cost = 32 + (size + 15) / 16 * 16
+    (fails :over_quota) == (before.charge + cost > before.quota)
+      and (fails or @usage(owner)?.charge == before.charge + cost)
+  }
+
+  claim others_are_untouched(old self, self, owner)
+  claim if fails { identical(self, old self) }
+  claim never allocates
+
   edit account = @accounts.get(owner) else fail :no_such_component
   if size < 0 { fail :negative_size }
   if size > account.quota or not account.can_afford(block_cost(size)) { fail :over_quota }
   start = @store.add_block(owner.slot, edit account.first_block, size) else fail :no_room
-  account.charge += block_cost(size)
+  account.pay(block_cost(size))
   start
 }
 
 // Lets go of a block as its owner, by any address in it. The block lives on if it has claims.
 pub fn ClaimHeap.free(edit self, owner: Component, target: Address) fails Refusal {
+  claim others_are_untouched(old self, self, owner)
+  claim if fails { identical(self, old self) }
+  claim never allocates
+
   edit account = @accounts.get(owner) else fail :no_such_component
   block = @store.find(target) else fail :no_such_block
   if not @store.is_owner(block, owner.slot) { fail :not_owner }
-  if @store.record_of(block, owner.slot) is none { account.charge -= @store.cost_of(block) }
+  if @store.record_of(block, owner.slot) is none { account.refund(@store.cost_of(block)) }
   @store.disown(block, edit account.first_block)
 }
 
 // Keeps a block alive until the claim is released, from any address in it. The claimant is charged
 // for a record and for the whole block, but never twice for either.
 pub fn ClaimHeap.claim(edit self, claimant: Component, target: Address) fails Refusal {
+  // A newcomer to a block is refused for its quota exactly when the block and a record don't fit.
+  claim if (old self).usage(claimant) is some(before) and (old @store).find(target) is some(block) {
+    cost = (old @store).cost_of(block) + 32
+    (old @store).is_keeper(block, claimant.slot)
+      or ((fails :over_quota) == (before.charge + cost > before.quota)
+        and (fails or @usage(claimant)?.charge == before.charge + cost))
+  }
+
+  claim others_are_untouched(old self, self, claimant)
+  claim if fails { identical(self, old self) }
+  claim never allocates
+
   edit account = @accounts.get(claimant) else fail :no_such_component
   block = @store.find(target) else fail :no_such_block
   if @store.record_of(block, claimant.slot) is some(record) {
@@ -104,11 +144,15 @@ pub fn ClaimHeap.claim(edit self, claimant: Component, target: Address) fails Re
   cost = claim_cost(@store, block, claimant)
   if not account.can_afford(cost) { fail :over_quota }
   if not @store.add_record(block, claimant.slot, edit account.first_claim) { fail :no_room }
-  account.charge += cost
+  account.pay(cost)
 }
 
 // Undoes one of the component's claims on a block, by any address in it.
 pub fn ClaimHeap.release(edit self, claimant: Component, target: Address) fails Refusal {
+  claim others_are_untouched(old self, self, claimant)
+  claim if fails { identical(self, old self) }
+  claim never allocates
+
   edit account = @accounts.get(claimant) else fail :no_such_component
   block = @store.find(target) else fail :no_such_block
   record = @store.record_of(block, claimant.slot) else fail :not_claimed
@@ -118,7 +162,7 @@ pub fn ClaimHeap.release(edit self, claimant: Component, target: Address) fails 
     return
   }
 
-  account.charge -= claim_cost(@store, block, claimant)
+  account.refund(claim_cost(@store, block, claimant))
   @store.remove_record(record, edit account.first_claim)
 }
 
@@ -133,9 +177,7 @@ pub fn ClaimHeap.bytes(self, keeper: Component, target: Address, size: Int) -> e
     fails Refusal {
   if @accounts.get(keeper) is none { fail :no_such_component }
   block = @store.find(target) else fail :no_such_block
-  is_keeper =
-    @store.is_owner(block, keeper.slot) or @store.record_of(block, keeper.slot) is not none
-  if not is_keeper { fail :not_keeper }
+  if not @store.is_keeper(block, keeper.slot) { fail :not_keeper }
   if size < 0 { fail :negative_size }
   end = @store.start_of(block).position + @store.size_of(block)
   if size > end - target.position { fail :out_of_bounds }
@@ -144,6 +186,10 @@ pub fn ClaimHeap.bytes(self, keeper: Component, target: Address, size: Int) -> e
 
 // Copies bytes into a block that the component is keeping alive.
 pub fn ClaimHeap.write(edit self, keeper: Component, target: Address, source: [u8]) fails Refusal {
+  claim identical(@accounts, old @accounts)
+  claim if fails { identical(self, old self) }
+  claim never allocates
+
   @bytes(keeper, target, source.size).copy_from(source)
 }
 
@@ -182,3 +228,8 @@ pub fn ClaimHeap.usage(self, component: Component) -> Usage? {
 
 // The bytes of the region that no block or record is using. They may be in several gaps.
 pub fn ClaimHeap.free_bytes(self) -> Int { @store.free_bytes() }
+
+// Every component but the one that acted has the same quota and charge, and none has come or gone.
+spec fn others_are_untouched(before: ClaimHeap, after: ClaimHeap, actor: Component) -> Bool {
+  every other: Component { other == actor or after.usage(other) == before.usage(other) }
+}

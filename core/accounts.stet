@@ -12,16 +12,26 @@ Component is Equal
 // A component's quota, and how much of it is in use, in bytes.
 pub data Usage { quota: Size, charge: Size }
 
-pub data Account {
+pub type Account {
   id: Int,
-  quota: Size,
-  charge: Size = 0,
+  pub readonly quota: Size,
+  pub readonly charge: Size = 0,
   // The heads of the lists of its holdings, which are linked through the region.
-  first_block: Chunk = nil,
-  first_claim: Chunk = nil,
+  pub first_block: Chunk = nil,
+  pub first_claim: Chunk = nil,
 }
+  // Nobody is ever charged past their quota.
+  claim @charge <= @quota
 
 pub fn Account.can_afford(self, cost: Int) -> Bool { cost <= @quota - @charge }
+
+pub fn Account.pay(edit self, cost: Size) {
+  proved require @can_afford(cost)
+
+  @charge += cost
+}
+
+pub fn Account.refund(edit self, cost: Size) { @charge -= cost }
 
 // A vacant slot names the next one.
 type Slot = open(Account) | vacant(u32?)

@@ -33,7 +33,7 @@ pub fn Store.new(capacity: Capacity) -> Store {
 }
 
 // The bytes of the region that a block of this size takes up.
-pub fn block_cost(size: Size) -> Int { header_size + ((size + granule - 1) & ~(granule - 1)) }
+pub fn block_cost(size: Size) -> Int { header_size + size.round_up(granule) }
 
 pub fn Store.free_bytes(self) -> Int { @memory.free_bytes }
 
@@ -130,6 +130,10 @@ pub inline fn Store.cost_of(self, block: Chunk) -> u32 { @memory.size_of(block) 
 
 pub inline fn Store.is_owner(self, block: Chunk, slot: u32) -> Bool {
   @memory.get(block, holder) == slot
+}
+
+pub inline fn Store.is_keeper(self, block: Chunk, slot: u32) -> Bool {
+  @is_owner(block, slot) or @record_of(block, slot) is not none
 }
 
 inline fn Store.serial_of(self, block: Chunk) -> u64 {
