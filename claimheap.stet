@@ -30,7 +30,7 @@ pub data Claimant { id: Int, claims: Int }
 
 // Why a call was refused. A call that's refused changes nothing.
 pub table Refusal   | message: Str {
-  no_such_component | "the component has been removed"
+  no_such_component | "the component isn't in this heap"
   no_such_block     | "the address isn't inside a live block"
   negative_size     | "the size is negative"
   over_quota        | "the component's quota would be exceeded"
@@ -60,9 +60,11 @@ pub const record_cost = store.record_size
 // It's unique because a silent copy would duplicate the whole region, and every handle's meaning.
 pub unique type ClaimHeap { accounts: Accounts, store: Store }
 
-// Makes a heap whose blocks and claim records can add up to `capacity` bytes.
-pub fn ClaimHeap.new(capacity: Capacity) -> ClaimHeap {
-  ClaimHeap { accounts: Accounts.new(), store: Store.new(capacity) }
+// Makes a heap whose blocks and claim records can add up to `capacity` bytes. The secret should be
+// a large random number. A component that knew it could make a heap of its own with the same one,
+// and use that to forge this heap's addresses and handles.
+pub fn ClaimHeap.new(capacity: Capacity, secret: Int) -> ClaimHeap {
+  ClaimHeap { accounts: Accounts.new(secret), store: Store.new(capacity, secret) }
 }
 
 // Adds a component that may be charged up to `quota` bytes. No memory is set aside for it.
@@ -220,7 +222,7 @@ pub fn ClaimHeap.address_at(self, position: Int) -> Address? {
   start.plus(position - start.position)
 }
 
-// Returns none if the component has been removed.
+// Returns none if the component has been removed, or belongs to another heap.
 pub fn ClaimHeap.usage(self, component: Component) -> Usage? {
   account = try @accounts.get(component)
   Usage { quota: account.quota, charge: account.charge }

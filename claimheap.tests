@@ -1,5 +1,5 @@
 test "a removed component isn't mistaken for the one that takes its slot" {
-  var heap = ClaimHeap.new(1024)
+  var heap = ClaimHeap.new(1024, secret: 7)
   first = heap.add_component(100)
   other = heap.add_component(200)
   heap.remove_component(first)
@@ -22,7 +22,7 @@ test block_cost {
 }
 
 test "a block is charged to its owner until it's freed" {
-  var heap = ClaimHeap.new(1024)
+  var heap = ClaimHeap.new(1024, secret: 7)
   owner = heap.add_component(144)
   other = heap.add_component(144)
   block = heap.allocate(owner, 100)
@@ -35,7 +35,7 @@ test "a block is charged to its owner until it's freed" {
 }
 
 test "a stale address doesn't lead to the block that reuses its memory, which starts as zeros" {
-  var heap = ClaimHeap.new(1024)
+  var heap = ClaimHeap.new(1024, secret: 7)
   owner = heap.add_component(1024)
   stale = heap.allocate(owner, 6)
   heap.write(owner, stale, "secret")
@@ -48,7 +48,7 @@ test "a stale address doesn't lead to the block that reuses its memory, which st
 }
 
 test "a keeper can reach a block's bytes, and none beyond them" {
-  var heap = ClaimHeap.new(1024)
+  var heap = ClaimHeap.new(1024, secret: 7)
   owner = heap.add_component(1024)
   stranger = heap.add_component(1024)
   block = heap.allocate(owner, 5)
@@ -67,7 +67,7 @@ test "a keeper can reach a block's bytes, and none beyond them" {
 }
 
 test "empty blocks side by side are told apart" {
-  var heap = ClaimHeap.new(64)
+  var heap = ClaimHeap.new(64, secret: 7)
   owner = heap.add_component(64)
   first = heap.allocate(owner, 0)
   second = heap.allocate(owner, 0)
@@ -78,7 +78,7 @@ test "empty blocks side by side are told apart" {
 }
 
 test "no size is too large or too small to be refused" {
-  var heap = ClaimHeap.new(1024)
+  var heap = ClaimHeap.new(1024, secret: 7)
   owner = heap.add_component(1 << 56)
   expect heap.allocate(owner, each(-1, Int.min_value())) fails :negative_size
   expect heap.allocate(owner, each(1 << 56, Int.max_value())) fails :over_quota
@@ -87,7 +87,7 @@ test "no size is too large or too small to be refused" {
 }
 
 test "a claim from the middle keeps the whole block until the last claimant lets go" {
-  var heap = ClaimHeap.new(8192)
+  var heap = ClaimHeap.new(8192, secret: 7)
   owner = heap.add_component(8192)
   first = heap.add_component(8192)
   second = heap.add_component(8192)
@@ -111,7 +111,7 @@ test "a claim from the middle keeps the whole block until the last claimant lets
 }
 
 test "a claim needs quota for the block and its record, to the byte" {
-  var heap = ClaimHeap.new(1024)
+  var heap = ClaimHeap.new(1024, secret: 7)
   block = heap.allocate(heap.add_component(1024), 100)
   short = heap.add_component(each(0, 32, 144, 175))
   exact = heap.add_component(176)
@@ -122,7 +122,7 @@ test "a claim needs quota for the block and its record, to the byte" {
 }
 
 test "a record needs room in the region, and letting go never does" {
-  var heap = ClaimHeap.new(176)
+  var heap = ClaimHeap.new(176, secret: 7)
   owner = heap.add_component(1024)
   early = heap.add_component(1024)
   late = heap.add_component(1024)
@@ -136,7 +136,7 @@ test "a record needs room in the region, and letting go never does" {
 }
 
 test "repeated claims are charged once, and each needs its release" {
-  var heap = ClaimHeap.new(1024)
+  var heap = ClaimHeap.new(1024, secret: 7)
   owner = heap.add_component(144)
   borrower = heap.add_component(176)
   block = heap.allocate(owner, 100)
@@ -151,7 +151,7 @@ test "repeated claims are charged once, and each needs its release" {
 }
 
 test "an owner that claims its own block pays for it once, until it has let go both ways" {
-  var heap = ClaimHeap.new(1024)
+  var heap = ClaimHeap.new(1024, secret: 7)
   owner = heap.add_component(176)
   block = heap.allocate(owner, 100)
   heap.claim(owner, block)
@@ -164,7 +164,7 @@ test "an owner that claims its own block pays for it once, until it has let go b
 
 // No test could make this many claims, so it starts just short of the limit.
 test "a count of claims can't wrap around" {
-  var heap = ClaimHeap.new(1024)
+  var heap = ClaimHeap.new(1024, secret: 7)
   owner = heap.add_component(1024)
   block = heap.allocate(owner, 1)
   heap.claim(owner, block)
@@ -176,7 +176,7 @@ test "a count of claims can't wrap around" {
 }
 
 test "removing a component lets go of all that it held, and of nothing else" {
-  var heap = ClaimHeap.new(4096)
+  var heap = ClaimHeap.new(4096, secret: 7)
   leaver = heap.add_component(4096)
   stayer = heap.add_component(4096)
   unshared = heap.allocate(leaver, 16)
@@ -196,7 +196,7 @@ test "removing a component lets go of all that it held, and of nothing else" {
 }
 
 test "a component inherits nothing from the one whose slot it takes" {
-  var heap = ClaimHeap.new(1024)
+  var heap = ClaimHeap.new(1024, secret: 7)
   leaver = heap.add_component(1024)
   borrower = heap.add_component(1024)
   block = heap.allocate(leaver, 16)
@@ -211,7 +211,7 @@ test "a component inherits nothing from the one whose slot it takes" {
 }
 
 test "it says who keeps each block alive" {
-  var heap = ClaimHeap.new(4096)
+  var heap = ClaimHeap.new(4096, secret: 7)
   ann = heap.add_component(4096)
   bo = heap.add_component(4096)
   cy = heap.add_component(4096)
@@ -231,7 +231,7 @@ test "it says who keeps each block alive" {
 }
 
 test "a bare position finds a block's own bytes, and no header, padding, record or gap" {
-  var heap = ClaimHeap.new(4096)
+  var heap = ClaimHeap.new(4096, secret: 7)
   owner = heap.add_component(4096)
   block = heap.allocate(owner, 2001)
   heap.claim(owner, block)
@@ -244,7 +244,7 @@ test "a bare position finds a block's own bytes, and no header, padding, record 
 }
 
 test "bytes that copy a freed block's header don't bring the block back" {
-  var heap = ClaimHeap.new(1024)
+  var heap = ClaimHeap.new(1024, secret: 7)
   forger = heap.add_component(1024)
   padding = heap.allocate(forger, 16)
   victim = heap.allocate(forger, 16)
@@ -255,4 +255,17 @@ test "bytes that copy a freed block's header don't bring the block back" {
   heap.write(forger, cover.plus(victim.position - 32 - cover.position), header)
   expect heap.free(forger, victim) fails :no_such_block
   expect heap.claim(forger, victim) fails :no_such_block
+}
+
+test "handles and addresses from a heap with another secret are refused" {
+  var heap = ClaimHeap.new(1024, secret: each(-1, 1 << 40, Int.max_value()))
+  var imitation = ClaimHeap.new(1024, secret: 7)
+  victim = heap.add_component(1024)
+  forged_victim = imitation.add_component(1024)
+  block = heap.allocate(victim, 16)
+  forged_block = imitation.allocate(forged_victim, 16)
+  expect forged_victim.id == victim.id and forged_block.position == block.position
+  expect heap.free(forged_victim, block) fails :no_such_component
+  expect heap.claim(heap.add_component(1024), forged_block) fails :no_such_block
+  expect heap.free(victim, block) succeeds
 }

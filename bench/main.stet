@@ -25,7 +25,7 @@ fn add_blocks(edit heap: ClaimHeap, owner: Component, count: Int) -> List<Addres
 
 fn time_with_blocks(count: Int) {
   Console.print("{count.with_commas()} blocks of 16 to 512 bytes, used in random order")
-  var heap = ClaimHeap.new(count * 1024), rng = random.new(1)
+  var heap = ClaimHeap.new(count * 1024, secret: 7), rng = random.new(1)
   owner = heap.add_component(no_quota)
   borrower = heap.add_component(no_quota)
   var blocks = add_blocks(edit heap, owner, count)
@@ -59,7 +59,7 @@ fn time_with_blocks(count: Int) {
 
 fn time_with_claimants(count: Int) {
   Console.print("One block of 1 MiB, with {count.with_noun("other claimant", "other claimants")}")
-  var heap = ClaimHeap.new(1 << 23)
+  var heap = ClaimHeap.new(1 << 23, secret: 7)
   middle = heap.allocate(heap.add_component(no_quota), 1 << 20).plus(1 << 19)
   for _ in 0..count { heap.claim(heap.add_component(no_quota), middle) }
   borrower = heap.add_component(no_quota)

@@ -5,7 +5,7 @@ import ./region { Chunk, nil }
 
 // The authority to act as a component, so show it to no other. Its `id` is only a name, and is safe
 // to share. A heap never uses an id twice.
-pub type Component { pub readonly slot: u32, pub readonly id: Int }
+pub type Component { pub readonly slot: u32, pub readonly id: Int, heap_secret: Int }
 
 Component is Equal
 
@@ -36,9 +36,14 @@ pub fn Account.refund(edit self, cost: Size) { @charge -= cost }
 // A vacant slot names the next one.
 type Slot = open(Account) | vacant(u32?)
 
-pub type Accounts { slots: List<Slot> = [], first_vacant: u32? = none, last_id: Int = 0 }
+pub type Accounts {
+  heap_secret: Int,
+  slots: List<Slot> = [],
+  first_vacant: u32? = none,
+  last_id: Int = 0,
+}
 
-pub fn Accounts.new() -> Accounts { Accounts {} }
+pub fn Accounts.new(heap_secret: Int) -> Accounts { Accounts { heap_secret } }
 
 // Reuses a vacant slot if there is one, so slots stay below the most components there have been.
 pub fn Accounts.open(edit self, quota: Size) -> Component {
@@ -48,11 +53,11 @@ pub fn Accounts.open(edit self, quota: Size) -> Component {
     :vacant(next) = @slots[slot] else panic("the vacant list has only vacant slots")
     @first_vacant = next
     @slots[slot] = :open(account)
-    return Component { slot, id: @last_id }
+    return Component { slot, id: @last_id, heap_secret: @heap_secret }
   }
 
   @slots.push(:open(account))
-  Component { slot: u32(@slots.size - 1), id: @last_id }
+  Component { slot: u32(@slots.size - 1), id: @last_id, heap_secret: @heap_secret }
 }
 
 // Returns the account as it was, or none if it had already been closed.
@@ -64,6 +69,7 @@ pub fn Accounts.close(edit self, component: Component) -> Account? {
 }
 
 pub fn Accounts.get(self, component: Component) -> edit Account? {
+  if component.heap_secret != @heap_secret { return none }
   edit slot = try @slots.get(component.slot)
   if edit slot is :open(account) and account.id == component.id { account } else { none }
 }

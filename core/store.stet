@@ -26,10 +26,15 @@ const claim_count: Field = 20
 // The owner of a block that has been freed, and that only claims keep alive.
 const nobody: u32 = 0xffff_ffff
 
-pub type Store { memory: Region, index: BlockIndex, last_serial: u64 = 0 }
+pub type Store { memory: Region, index: BlockIndex, last_serial: u64 }
 
-pub fn Store.new(capacity: Capacity) -> Store {
-  Store { memory: Region.new(capacity), index: BlockIndex.new(capacity) }
+// Serial numbers count on from the heap's secret, and would repeat only after 2^64 blocks.
+pub fn Store.new(capacity: Capacity, heap_secret: Int) -> Store {
+  Store {
+    memory: Region.new(capacity),
+    index: BlockIndex.new(capacity),
+    last_serial: u64.wrap(heap_secret),
+  }
 }
 
 // The bytes of the region that a block of this size takes up.
@@ -42,7 +47,7 @@ pub fn Store.free_bytes(self) -> Int { @memory.free_bytes }
 pub fn Store.add_block(edit self, owner: u32, edit first_block: Chunk, size: Size) -> Address? {
   cost = try u32.of(block_cost(size))
   block = try @memory.reserve(cost)
-  @last_serial += 1
+  @last_serial = @last_serial +% 1
   holdings.link(edit @memory, edit first_block, block, owner)
   @memory.set(block, requested_size, u32(size))
   @memory.set(block, claim_tree.root, nil)

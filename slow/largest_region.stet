@@ -9,7 +9,7 @@ fn check(holds: Bool, what: Str) {
 }
 
 fn main() {
-  var heap = ClaimHeap.new(capacity)
+  var heap = ClaimHeap.new(capacity, secret: 7)
   owner = heap.add_component(capacity)
   borrower = heap.add_component(capacity)
 

@@ -9,7 +9,7 @@ const max_slowdown = 25
 
 // Returns the best time to remove a component that has 20 blocks and a claim on each of 20 others.
 fn removal_time(neighbors: Int, block_size: Int) -> Duration {
-  var heap = ClaimHeap.new(1 << 27)
+  var heap = ClaimHeap.new(1 << 27, secret: 7)
   lender = heap.add_component(no_quota)
   lent = List.filled_by(20, _ => heap.allocate(lender, block_size))
   early = heap.add_component(0)

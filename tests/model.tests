@@ -200,7 +200,7 @@ fn World.take_step(edit self, edit rng: random.Rng) {
 test "the heap agrees with a plain model, and ends up whole" (seed: u32, is_tight: Bool) {
   set_time_limit(120s)
   capacity = if is_tight { 2048 } else { 1 << 18 }
-  var rng = random.new(seed), world = World { heap: ClaimHeap.new(capacity), capacity }
+  var rng = random.new(seed), world = World { heap: ClaimHeap.new(capacity, secret: 7), capacity }
   for _ in 0..4 { world.add_member(edit rng) }
   for _ in 0..250 {
     world.take_step(edit rng)
@@ -217,7 +217,7 @@ test "the heap agrees with a plain model, and ends up whole" (seed: u32, is_tigh
 
 // This says what a borrower is promised, and uses none of the model's rules.
 test "whatever the others do, a bystander's charge and claims stay as they were" (seed: u32) {
-  var rng = random.new(seed), heap = ClaimHeap.new(8192)
+  var rng = random.new(seed), heap = ClaimHeap.new(8192, secret: 7)
   var others: List<Component> = [heap.add_component(8192)]
   borrowed = [0, 1, 40, 1500].map(size => heap.allocate(others[0], size))
   bystander = heap.add_component(8192)

@@ -41,7 +41,7 @@ fn borrow(middle: Address) {
 }
 
 test "a claim that races with the owner's removal is either refused or keeps the bytes"
-    with Device = Host { heap: ClaimHeap.new(1024) } {
+    with Device = Host { heap: ClaimHeap.new(1024, secret: 7) } {
   owner = Device.add()
   middle = Device.publish(owner).plus(2)
   simulate(only: [], () => {
