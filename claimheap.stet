@@ -69,7 +69,7 @@ pub fn ClaimHeap.new(capacity: Capacity, secret: Int) -> ClaimHeap {
 
 // Adds a component that may be charged up to `quota` bytes. No memory is set aside for it.
 pub fn ClaimHeap.add_component(edit self, quota: Size) -> Component {
-  claim @usage(result) == Usage { quota, charge: 0 }
+  claim (old self).usage(result) is none and @usage(result) == Usage { quota, charge: 0 }
   claim others_are_untouched(old self, self, result)
 
   @accounts.open(quota)

@@ -13,7 +13,6 @@ Component is Equal
 pub data Usage { quota: Size, charge: Size }
 
 pub type Account {
-  id: Int,
   pub readonly quota: Size,
   pub readonly charge: Size = 0,
   // The heads of the lists of its holdings, which are linked through the region.
@@ -33,8 +32,8 @@ pub fn Account.pay(edit self, cost: Size) {
 
 pub fn Account.refund(edit self, cost: Size) { @charge -= cost }
 
-// A vacant slot names the next one.
-type Slot = open(Account) | vacant(u32?)
+// An open slot has its component's id, and a vacant one names the next.
+type Slot = open(Int, Account) | vacant(u32?)
 
 pub type Accounts {
   heap_secret: Int,
@@ -42,21 +41,25 @@ pub type Accounts {
   first_vacant: u32? = none,
   last_id: Int = 0,
 }
+  // So the next id isn't in use.
+  claim every slot in @slots {
+    if slot is :open(id, _) { id <= @last_id }
+  }
 
 pub fn Accounts.new(heap_secret: Int) -> Accounts { Accounts { heap_secret } }
 
 // Reuses a vacant slot if there is one, so slots stay below the most components there have been.
 pub fn Accounts.open(edit self, quota: Size) -> Component {
   @last_id += 1
-  account = Account { id: @last_id, quota }
+  account = Account { quota }
   if @first_vacant is some(slot) {
     :vacant(next) = @slots[slot] else panic("the vacant list has only vacant slots")
     @first_vacant = next
-    @slots[slot] = :open(account)
+    @slots[slot] = :open(@last_id, account)
     return Component { slot, id: @last_id, heap_secret: @heap_secret }
   }
 
-  @slots.push(:open(account))
+  @slots.push(:open(@last_id, account))
   Component { slot: u32(@slots.size - 1), id: @last_id, heap_secret: @heap_secret }
 }
 
@@ -71,11 +74,11 @@ pub fn Accounts.close(edit self, component: Component) -> Account? {
 pub fn Accounts.get(self, component: Component) -> edit Account? {
   if component.heap_secret != @heap_secret { return none }
   edit slot = try @slots.get(component.slot)
-  if edit slot is :open(account) and account.id == component.id { account } else { none }
+  if edit slot is :open(id, account) and id == component.id { account } else { none }
 }
 
 // Names the holder of a block or a record.
 pub fn Accounts.id_in(self, slot: u32) -> Int {
-  :open(account) = @slots[slot] else panic("a component's holdings are removed with it")
-  account.id
+  :open(id, _) = @slots[slot] else panic("a component's holdings are removed with it")
+  id
 }
