@@ -21,3 +21,13 @@
 6. Removing a component gives up all that it held, in time proportional to its own holdings.
 7. Nothing that a component passes in or writes can crash the heap, damage its records, or reach the
    bytes of a block that the component doesn't keep.
+
+## Other rules
+- A component can have up to 4,294,967,295 claims on one block. One more is refused.
+- A block that its owner has freed can still be claimed, for as long as someone keeps it alive.
+- `free` never undoes a claim, even the owner's own, and `release` never frees as the owner.
+- A block may be empty, and is found by its start. For any other, the address just past its last
+  byte finds nothing.
+- A capacity is rounded down to a multiple of 16.
+- If a request is both over its quota and too large for any gap, it's refused as `:over_quota`.
+- Component ids count up from 1, and a heap never reuses one.
