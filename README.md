@@ -53,7 +53,7 @@ A component pays once for each block that it keeps alive, as owner, claimant or 
 Blocks and claim records share the region. Outside it are an index of 1.2% of the capacity, 3 KB of free lists and the table of components.
 
 ## Speed
-Finding a block from an address takes constant time. Finding a component's claim on it takes at most one step more than log2 of the most components there have been at once, rounded up. Removing a component does that once for each of its claims, and constant work for each of its blocks, whatever their sizes. `allocate` takes constant time plus the zeroing, except that before it says `:no_room` to a block of about 1 KiB or more, it looks through the gaps of nearly that size.
+Finding a block from an address takes constant time. Finding a component's claim on it takes at most one step more than log2 of the most components there have been at once, rounded up. Removing a component does that once for each of its claims, and constant work for each of its blocks, whatever their sizes. `allocate` takes constant time plus the zeroing, except that for a block of about 1 KiB or more, when no clearly larger gap is left, it looks through the gaps of nearly that size.
 
 These are from bench/main.stet (`stet build bench/main.stet -o tmp/bench && tmp/bench`), on one x86-64 core, with blocks of 16 to 512 bytes used in random order. The larger heap mostly waits for memory.
 
