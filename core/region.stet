@@ -8,7 +8,8 @@
 //
 // and the size at its end lets the chunk after it find its start. Two gaps are never adjacent.
 
-import ./size_class { SizeClass, class_count, class_of, granule }
+import ./class_set { ClassSet }
+import ./size_class { class_count, class_of, granule }
 
 // The position of a chunk's first byte.
 pub type Chunk = u32
@@ -37,10 +38,7 @@ pub type Region {
   pub bytes: List<u8>,
   pub readonly free_bytes: Int = 0,
   first_gaps: [Chunk; class_count] = [nil; class_count],
-  // A bit for each class that has a gap. The extra word lets a search start past the last class.
-  class_bits: [u64; class_count / 64 + 1] = [0; class_count / 64 + 1],
-  // A bit for each word of class_bits that isn't 0.
-  word_bits: u64 = 0,
+  classes_with_gaps: ClassSet = ClassSet.empty(),
 }
 
 // Makes a region whose chunks can add up to `capacity`, rounded down to whole granules.
@@ -107,7 +105,7 @@ inline fn Region.find_gap(self, size: u32) -> Chunk? {
   class = class_of(size)
   var gap = @first_gaps[class]
   if @size_of(gap) >= size { return gap }
-  if @class_above(class) is some(higher) { return @first_gaps[higher] }
+  if @classes_with_gaps.first_above(class) is some(higher) { return @first_gaps[higher] }
 
   // Plain TLSF gives up here, and so refuses some requests that fit. Only a class of mixed sizes,
   // from 1 KiB up, has anything to search.
@@ -119,18 +117,6 @@ inline fn Region.find_gap(self, size: u32) -> Chunk? {
   none
 }
 
-// Returns the lowest class above this one that has a gap.
-inline fn Region.class_above(self, class: SizeClass) -> SizeClass? {
-  lowest = class + 1
-  same_word = @class_bits[lowest / 64] >> (lowest % 64)
-  if same_word != 0 { return lowest + same_word.trailing_zeros() }
-
-  later_words = @word_bits >> (lowest / 64 + 1)
-  if later_words == 0 { return none }
-  word = lowest / 64 + 1 + later_words.trailing_zeros()
-  word * 64 + @class_bits[word].trailing_zeros()
-}
-
 inline fn Region.add_gap(edit self, gap: Chunk, size: u32) {
   class = class_of(size)
   next = @first_gaps[class]
@@ -140,8 +126,7 @@ inline fn Region.add_gap(edit self, gap: Chunk, size: u32) {
   @bytes.store_le32(Int(gap) + size - 4, size)
   @set(next, previous_gap, gap)
   @first_gaps[class] = gap
-  @class_bits[class / 64] |= u64(1) << (class % 64)
-  @word_bits |= u64(1) << (class / 64)
+  @classes_with_gaps.add(class)
 }
 
 inline fn Region.remove_gap(edit self, gap: Chunk, size: u32) {
@@ -155,8 +140,5 @@ inline fn Region.remove_gap(edit self, gap: Chunk, size: u32) {
 
   class = class_of(size)
   @first_gaps[class] = next
-  if next == nil {
-    @class_bits[class / 64] &= ~(u64(1) << (class % 64))
-    if @class_bits[class / 64] == 0 { @word_bits &= ~(u64(1) << (class / 64)) }
-  }
+  if next == nil { @classes_with_gaps.remove(class) }
 }

@@ -17,8 +17,9 @@ fn spaces_between(used: [Span], capacity: Int) -> List<Span> {
 // Returns the gaps on the free lists, after checking their links and the bitmaps.
 fn Region.listed_gaps(self) -> List<Span> {
   var gaps = List<Span>()
+  classes = @classes_with_gaps
   for class, first in @first_gaps {
-    expect ((@class_bits[class / 64] >> (class % 64)) & 1) == u64(first != nil)
+    expect ((classes.class_bits[class / 64] >> (class % 64)) & 1) == u64(first != nil)
     var gap = first, previous = nil
     while gap != nil {
       expect class_of(@size_of(gap)) == class and @get(gap, previous_gap) == previous
@@ -27,7 +28,10 @@ fn Region.listed_gaps(self) -> List<Span> {
     }
   }
 
-  for word, bits in @class_bits { expect ((@word_bits >> word) & 1) == u64(bits != 0) }
+  for word, bits in classes.class_bits {
+    expect ((classes.word_bits >> word) & 1) == u64(bits != 0)
+  }
+
   gaps.sorted_by(gap => gap.start)
 }
 
