@@ -7,7 +7,8 @@ pub module
 
 import ./core/accounts { Accounts }
 import ./core/address
-import ./core/region { Chunk }
+import ./core/memory { Chunk }
+import ./core/region
 import ./core/store { Store }
 
 pub type Component = accounts.Component

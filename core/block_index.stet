@@ -1,7 +1,8 @@
 // Finds where a block starts from any position inside it, in constant time. It's kept apart from
 // the region, so no bytes that a component writes can pass for the start of a block.
 
-import ./region { Capacity, Chunk, nil }
+import ./memory { Chunk, nil }
+import ./region { Capacity }
 import ./size_class { granule }
 
 // A page has as many granules as a word has bits.

@@ -3,7 +3,8 @@
 // bits. With a plain list, one component's calls would be slowed by every other claimant.
 
 import ./holdings { holder }
-import ./region { Chunk, Field, Region, nil }
+import ./memory { Chunk, Field, nil }
+import ./region { Region }
 
 // The field of a block's header that has the root.
 pub const root: Field = 20
@@ -14,52 +15,52 @@ const right: Field = 28
 // The field that points to a record, or that would if there were one.
 pub type Link { parent: Chunk, field: Field }
 
-pub inline fn Link.record(self, memory: Region) -> Chunk { memory.get(@parent, @field) }
+pub inline fn Link.record(self, region: Region) -> Chunk { region.get(@parent, @field) }
 
 // The link's record is nil if this component has no claim. Any change to the tree spoils the link.
-pub inline fn search(memory: Region, block: Chunk, slot: u32) -> Link {
+pub inline fn search(region: Region, block: Chunk, slot: u32) -> Link {
   var link = Link { parent: block, field: root }, path = slot
   loop {
-    record = link.record(memory)
-    if record == nil or memory.get(record, holder) == slot { return link }
+    record = link.record(region)
+    if record == nil or region.get(record, holder) == slot { return link }
     link = Link { parent: record, field: if (path & 1) == 0 { left } else { right } }
     path >>= 1
   }
 }
 
 // Puts a record where a search for its holder found none.
-pub inline fn insert(edit memory: Region, link: Link, record: Chunk) {
-  memory.set(record, left, nil)
-  memory.set(record, right, nil)
-  memory.set(link.parent, link.field, record)
+pub inline fn insert(edit region: Region, link: Link, record: Chunk) {
+  region.set(record, left, nil)
+  region.set(record, right, nil)
+  region.set(link.parent, link.field, record)
 }
 
 // Takes out the record that a search found. Any leaf below it can take its place, since their slots
 // agree on the bits that led there.
-pub inline fn remove(edit memory: Region, link: Link) {
-  record = link.record(memory)
+pub inline fn remove(edit region: Region, link: Link) {
+  record = link.record(region)
   var leaf = record, leaf_link = link
   loop {
-    field = if memory.get(leaf, left) != nil { left } else { right }
-    child = memory.get(leaf, field)
+    field = if region.get(leaf, left) != nil { left } else { right }
+    child = region.get(leaf, field)
     if child == nil { break }
     (leaf_link, leaf) = (Link { parent: leaf, field }, child)
   }
 
-  memory.set(leaf_link.parent, leaf_link.field, nil)
+  region.set(leaf_link.parent, leaf_link.field, nil)
   if leaf != record {
-    memory.set(leaf, left, memory.get(record, left))
-    memory.set(leaf, right, memory.get(record, right))
-    memory.set(link.parent, link.field, leaf)
+    region.set(leaf, left, region.get(record, left))
+    region.set(leaf, right, region.get(record, right))
+    region.set(link.parent, link.field, leaf)
   }
 }
 
 // Returns all of a block's records, level by level.
-pub fn records(memory: Region, block: Chunk) -> List<Chunk> {
+pub fn records(region: Region, block: Chunk) -> List<Chunk> {
   var found = List<Chunk>(), done = 0
-  if memory.get(block, root) != nil { found.push(memory.get(block, root)) }
+  if region.get(block, root) != nil { found.push(region.get(block, root)) }
   while done < found.size {
-    for child in [memory.get(found[done], left), memory.get(found[done], right)] {
+    for child in [region.get(found[done], left), region.get(found[done], right)] {
       if child != nil { found.push(child) }
     }
 

@@ -1,4 +1,4 @@
-// The region's bytes, and an allocator that cuts them into chunks. It's a two-level segregated fit
+// An allocator that cuts the region into chunks. It's a two-level segregated fit
 // (TLSF): free gaps are kept in a list for each size class, and bitmaps say which lists have any.
 //
 // Every chunk starts with a 4-byte tag, which has its size and two flags. The rest of a chunk
@@ -9,22 +9,13 @@
 // and the size at its end lets the chunk after it find its start. Two gaps are never adjacent.
 
 import ./class_set { ClassSet }
+import ./memory { Chunk, Field, Memory, nil }
 import ./size_class { class_count, class_of, granule }
-
-// The position of a chunk's first byte.
-pub type Chunk = u32
-
-// Ends a list. No chunk starts at 0, and the granule there is spare, so code may set the links of
-// `nil` without a test. Its tag always says that its size is 0.
-pub const nil: Chunk = 0
 
 // Positions have 32 bits, and there's a spare granule at each end of the region.
 pub const max_capacity = (1 << 32) - 2 * granule
 
 pub type Capacity = Int where 0 <= it <= max_capacity
-
-// The offset of a word in a chunk's first 32 bytes.
-pub type Field = Int where 0 <= it <= 28
 
 const tag: Field = 0
 const next_gap: Field = 4
@@ -35,7 +26,7 @@ const follows_gap: u32 = 2
 const size_mask: u32 = 0xffff_fff0
 
 pub type Region {
-  pub bytes: List<u8>,
+  pub readonly memory: Memory,
   pub readonly free_bytes: Int = 0,
   first_gaps: [Chunk; class_count] = [nil; class_count],
   classes_with_gaps: ClassSet = ClassSet.empty(),
@@ -44,22 +35,28 @@ pub type Region {
 // Makes a region whose chunks can add up to `capacity`, rounded down to whole granules.
 pub fn Region.new(capacity: Capacity) -> Region {
   usable = capacity.round_down(granule)
-  var region = Region { bytes: List.filled(usable + 2 * granule, u8(0)), free_bytes: usable }
-  if usable > 0 {
-    region.add_gap(granule, u32(usable))
-    region.set(u32(granule + usable), tag, follows_gap)
-  }
+  end = u32(granule + usable)
+  var region = Region { memory: Memory.new(end), free_bytes: usable }
+  region.memory.add_used(nil, granule)
+  region.memory.set(nil, tag, 0)
+  region.memory.add_used(end, granule)
+  region.memory.set(end, tag, if usable > 0 { follows_gap } else { 0 })
+  if usable > 0 { region.add_gap(granule, u32(usable)) }
 
   region
 }
 
-pub inline fn Region.get(self, chunk: Chunk, field: Field) -> u32 {
-  @bytes.load_le32(Int(chunk) + field)
-}
+pub inline fn Region.get(self, chunk: Chunk, field: Field) -> u32 { @memory.get(chunk, field) }
 
 pub inline fn Region.set(edit self, chunk: Chunk, field: Field, value: u32) {
-  @bytes.store_le32(Int(chunk) + field, value)
+  @memory.set(chunk, field, value)
 }
+
+pub inline fn Region.zero_payload(edit self, chunk: Chunk, size: u32) {
+  @memory.zero_payload(chunk, size)
+}
+
+pub fn Region.lend(self, position: Int, size: Int) -> edit [u8] { @memory.lend(position, size) }
 
 pub inline fn Region.size_of(self, chunk: Chunk) -> u32 { @get(chunk, tag) & size_mask }
 
@@ -71,6 +68,7 @@ pub fn Region.reserve(edit self, size: u32) -> Chunk? {
   chunk = try @find_gap(size)
   gap_size = @size_of(chunk)
   @remove_gap(chunk, gap_size)
+  @memory.add_used(chunk, size)
   @set(chunk, tag, size)
   rest = chunk + size
   if gap_size > size { @add_gap(rest, gap_size - size) } else { @set(rest, tag, @size_of(rest)) }
@@ -83,6 +81,7 @@ pub fn Region.release(edit self, chunk: Chunk) {
   own_tag = @get(chunk, tag)
   var start = chunk, end = chunk + (own_tag & size_mask)
   @free_bytes += end - start
+  @memory.remove_used(chunk)
 
   next_tag = @get(end, tag)
   if (next_tag & is_gap) != 0 {
@@ -93,7 +92,7 @@ pub fn Region.release(edit self, chunk: Chunk) {
   }
 
   if (own_tag & follows_gap) != 0 {
-    size_before = @bytes.load_le32(Int(chunk) - 4)
+    size_before = @memory.size_of_gap_before(chunk)
     start -= size_before
     @remove_gap(start, size_before)
   }
@@ -120,10 +119,10 @@ inline fn Region.find_gap(self, size: u32) -> Chunk? {
 inline fn Region.add_gap(edit self, gap: Chunk, size: u32) {
   class = class_of(size)
   next = @first_gaps[class]
+  @memory.add_gap(gap, size)
   @set(gap, tag, size | is_gap)
   @set(gap, next_gap, next)
   @set(gap, previous_gap, nil)
-  @bytes.store_le32(Int(gap) + size - 4, size)
   @set(next, previous_gap, gap)
   @first_gaps[class] = gap
   @classes_with_gaps.add(class)
@@ -132,6 +131,7 @@ inline fn Region.add_gap(edit self, gap: Chunk, size: u32) {
 inline fn Region.remove_gap(edit self, gap: Chunk, size: u32) {
   next = @get(gap, next_gap)
   previous = @get(gap, previous_gap)
+  @memory.remove_gap(gap)
   @set(next, previous_gap, previous)
   if previous != nil {
     @set(previous, next_gap, next)

@@ -11,10 +11,10 @@ import ./address { Address }
 import ./block_index { BlockIndex }
 import ./claim_tree
 import ./holdings { holder }
-import ./region { Capacity, Chunk, Field, Region, nil }
+import ./memory { Chunk, Field, header_size, nil }
+import ./region { Capacity, Region }
 import ./size_class { granule }
 
-pub const header_size = 32
 pub const record_size = 32
 
 const requested_size: Field = 16
@@ -26,12 +26,12 @@ const claim_count: Field = 20
 // The owner of a block that has been freed, and that only claims keep alive.
 const nobody: u32 = 0xffff_ffff
 
-pub type Store { memory: Region, index: BlockIndex, last_serial: u64 }
+pub type Store { region: Region, index: BlockIndex, last_serial: u64 }
 
 // Serial numbers count on from the heap's secret, and would repeat only after 2^64 blocks.
 pub fn Store.new(capacity: Capacity, heap_secret: Int) -> Store {
   Store {
-    memory: Region.new(capacity),
+    region: Region.new(capacity),
     index: BlockIndex.new(capacity),
     last_serial: u64.wrap(heap_secret),
   }
@@ -40,46 +40,47 @@ pub fn Store.new(capacity: Capacity, heap_secret: Int) -> Store {
 // The bytes of the region that a block of this size takes up.
 pub fn block_cost(size: Size) -> Int { header_size + size.round_up(granule) }
 
-pub fn Store.free_bytes(self) -> Int { @memory.free_bytes }
+pub fn Store.free_bytes(self) -> Int { @region.free_bytes }
 
 // Returns none if there's no room. The block is zeroed here and not when it's freed, so that the
 // time to remove a component doesn't depend on the sizes of its blocks.
 pub fn Store.add_block(edit self, owner: u32, edit first_block: Chunk, size: Size) -> Address? {
   cost = try u32.of(block_cost(size))
-  block = try @memory.reserve(cost)
+  block = try @region.reserve(cost)
   @last_serial = @last_serial +% 1
-  holdings.link(edit @memory, edit first_block, block, owner)
-  @memory.set(block, requested_size, u32(size))
-  @memory.set(block, claim_tree.root, nil)
-  @memory.bytes.store_le64(Int(block) + serial_number, @last_serial)
-  @memory.bytes[Int(block) + header_size..Int(block) + cost].fill(0)
+  holdings.link(edit @region, edit first_block, block, owner)
+  @region.set(block, requested_size, u32(size))
+  @region.set(block, claim_tree.root, nil)
+  @region.set(block, serial_number, u32.wrap(@last_serial))
+  @region.set(block, serial_number + 4, u32(@last_serial >> 32))
+  @region.zero_payload(block, cost)
   @index.add(block, cost)
   address.at(Int(block) + header_size, @last_serial)
 }
 
 // Ends the owner's hold on a block.
 pub fn Store.disown(edit self, block: Chunk, edit first_block: Chunk) {
-  holdings.unlink(edit @memory, edit first_block, block)
-  @memory.set(block, holder, nobody)
+  holdings.unlink(edit @region, edit first_block, block)
+  @region.set(block, holder, nobody)
   @free_if_unkept(block)
 }
 
 // Records a component's first claim on a block, and returns false if there's no room.
 pub fn Store.add_record(edit self, block: Chunk, claimant: u32, edit first_claim: Chunk) -> Bool {
-  record = @memory.reserve(record_size) else return false
-  holdings.link(edit @memory, edit first_claim, record, claimant)
-  @memory.set(record, claimed_block, block)
-  @memory.set(record, claim_count, 1)
-  claim_tree.insert(edit @memory, claim_tree.search(@memory, block, claimant), record)
+  record = @region.reserve(record_size) else return false
+  holdings.link(edit @region, edit first_claim, record, claimant)
+  @region.set(record, claimed_block, block)
+  @region.set(record, claim_count, 1)
+  claim_tree.insert(edit @region, claim_tree.search(@region, block, claimant), record)
   true
 }
 
 // Ends all the claims that a record counts.
 pub fn Store.remove_record(edit self, record: Chunk, edit first_claim: Chunk) {
-  block = @memory.get(record, claimed_block)
-  claim_tree.remove(edit @memory, claim_tree.search(@memory, block, @memory.get(record, holder)))
-  holdings.unlink(edit @memory, edit first_claim, record)
-  @memory.release(record)
+  block = @region.get(record, claimed_block)
+  claim_tree.remove(edit @region, claim_tree.search(@region, block, @region.get(record, holder)))
+  holdings.unlink(edit @region, edit first_claim, record)
+  @region.release(record)
   @free_if_unkept(block)
 }
 
@@ -92,21 +93,21 @@ pub fn Store.remove_holdings(edit self, first_block: Chunk, first_claim: Chunk) 
 
 // This is the only place where a block ends.
 inline fn Store.free_if_unkept(edit self, block: Chunk) {
-  if @memory.get(block, holder) == nobody and @memory.get(block, claim_tree.root) == nil {
+  if @region.get(block, holder) == nobody and @region.get(block, claim_tree.root) == nil {
     @index.remove(block)
-    @memory.release(block)
+    @region.release(block)
   }
 }
 
 pub inline fn Store.record_of(self, block: Chunk, claimant: u32) -> Chunk? {
-  record = claim_tree.search(@memory, block, claimant).record(@memory)
+  record = claim_tree.search(@region, block, claimant).record(@region)
   if record == nil { none } else { record }
 }
 
-pub inline fn Store.count_of(self, record: Chunk) -> u32 { @memory.get(record, claim_count) }
+pub inline fn Store.count_of(self, record: Chunk) -> u32 { @region.get(record, claim_count) }
 
 pub inline fn Store.set_count(edit self, record: Chunk, count: u32) {
-  @memory.set(record, claim_count, count)
+  @region.set(record, claim_count, count)
 }
 
 // Returns the live block that an address came from, if the address is still inside it.
@@ -129,12 +130,12 @@ pub inline fn Store.start_of(self, block: Chunk) -> Address {
   address.at(Int(block) + header_size, @serial_of(block))
 }
 
-pub inline fn Store.size_of(self, block: Chunk) -> Size { @memory.get(block, requested_size) }
+pub inline fn Store.size_of(self, block: Chunk) -> Size { @region.get(block, requested_size) }
 
-pub inline fn Store.cost_of(self, block: Chunk) -> u32 { @memory.size_of(block) }
+pub inline fn Store.cost_of(self, block: Chunk) -> u32 { @region.size_of(block) }
 
 pub inline fn Store.is_owner(self, block: Chunk, slot: u32) -> Bool {
-  @memory.get(block, holder) == slot
+  @region.get(block, holder) == slot
 }
 
 pub inline fn Store.is_keeper(self, block: Chunk, slot: u32) -> Bool {
@@ -142,22 +143,20 @@ pub inline fn Store.is_keeper(self, block: Chunk, slot: u32) -> Bool {
 }
 
 inline fn Store.serial_of(self, block: Chunk) -> u64 {
-  @memory.bytes.load_le64(Int(block) + serial_number)
+  @region.memory.get_wide(block, serial_number)
 }
 
 pub fn Store.blocks(self) -> List<Chunk> { @index.blocks() }
 
 pub fn Store.owner_of(self, block: Chunk) -> u32? {
-  slot = @memory.get(block, holder)
+  slot = @region.get(block, holder)
   if slot == nobody { none } else { slot }
 }
 
 // Returns each claimant's slot, with its number of claims.
 pub fn Store.claims_on(self, block: Chunk) -> List<(u32, u32)> {
-  claim_tree.records(@memory, block).map(record => (@memory.get(record, holder), @count_of(record)))
+  claim_tree.records(@region, block).map(record => (@region.get(record, holder), @count_of(record)))
 }
 
 // The caller checks that the range is inside a block.
-pub fn Store.bytes(self, position: Int, size: Int) -> edit [u8] {
-  @memory.bytes[position..position + size]
-}
+pub fn Store.bytes(self, position: Int, size: Int) -> edit [u8] { @region.lend(position, size) }

@@ -1,0 +1,111 @@
+// What the proofs know about the region: where its chunks are, and what their headers say. None of
+// this exists in a build. memory.stet proves that the real bytes agree with it.
+
+import ./memory { Chunk, Field, header_size, nil }
+import ./size_class { granule }
+
+// The chunks of a region. The spare granules at `nil` and at `end` count as chunks that are in use.
+pub spec data Layout {
+  end: Chunk,
+  sizes: SpecMap<Chunk, u32>,
+  gaps: SpecSet<Chunk>,
+  // The start of the gap that ends at each position, if one does.
+  gap_before: SpecMap<Chunk, Chunk>,
+}
+
+pub spec fn Layout.empty(end: Chunk) -> Layout {
+  Layout { end, sizes: SpecMap(), gaps: SpecSet(), gap_before: SpecMap() }
+}
+
+// This is 0 where no chunk starts.
+pub spec fn Layout.size(self, chunk: Chunk) -> u32 { @sizes.get(chunk) else 0 }
+
+pub spec fn Layout.has(self, chunk: Chunk) -> Bool { @size(chunk) > 0 }
+
+pub spec fn Layout.is_used(self, chunk: Chunk) -> Bool { @has(chunk) and not @gaps.has(chunk) }
+
+// A gap's header has only its tag and two links.
+pub spec fn Layout.has_field(self, chunk: Chunk, field: Field) -> Bool {
+  field < @size(chunk) and (field < 12 or not @gaps.has(chunk))
+}
+
+// The space is inside the region, and no chunk has any of it.
+pub spec fn Layout.is_clear(self, start: Chunk, size: u32) -> Bool {
+  start % granule == 0
+    and size % granule == 0
+    and size > 0
+    and start + size <= @end + granule
+    and every chunk: Chunk {
+      if @has(chunk) { chunk + @size(chunk) <= start or start + size <= chunk }
+    }
+}
+
+// The chunks are aligned, are inside the region, and don't overlap.
+pub spec fn Layout.is_sound(self) -> Bool {
+  opaque
+
+  (every chunk: Chunk {
+    if @has(chunk) {
+      chunk % granule == 0
+        and @size(chunk) % granule == 0
+        and chunk + @size(chunk) <= @end + granule
+    }
+  })
+    and (every a: Chunk {
+      every b: Chunk {
+        if @has(a) and @has(b) and a < b { a + @size(a) <= b }
+      }
+    })
+    and (every gap: Chunk {
+      if @gaps.has(gap) {
+        @has(gap) and gap + @size(gap) <= @end and @gap_before.get(u32(gap + @size(gap))) == gap
+      }
+    })
+    and every after: Chunk {
+      if @gap_before.get(after) is some(gap) { @gaps.has(gap) and gap + @size(gap) == after }
+    }
+}
+
+pub spec fn Layout.with_used(self, chunk: Chunk, size: u32) -> Layout {
+  Layout { ..self, sizes: @sizes.with_entry(chunk, size) }
+}
+
+pub spec fn Layout.without_used(self, chunk: Chunk) -> Layout {
+  Layout { ..self, sizes: @sizes.without(chunk) }
+}
+
+pub spec fn Layout.with_gap(self, gap: Chunk, size: u32) -> Layout {
+  Layout {
+    ..@with_used(gap, size),
+    gaps: @gaps.with_key(gap),
+    gap_before: @gap_before.with_entry(gap +% size, gap),
+  }
+}
+
+pub spec fn Layout.without_gap(self, gap: Chunk) -> Layout {
+  Layout {
+    ..@without_used(gap),
+    gaps: @gaps.without(gap),
+    gap_before: @gap_before.without(gap +% @size(gap)),
+  }
+}
+
+// The value of each field of each chunk's header.
+pub spec data Words { values: SpecMap<(Chunk, Field), u32> = SpecMap() }
+
+pub spec fn Words.get(self, chunk: Chunk, field: Field) -> u32 {
+  @values.get((chunk, field)) else 0
+}
+
+pub spec fn Words.set(self, chunk: Chunk, field: Field, value: u32) -> Words {
+  Words { values: @values.with_entry((chunk, field), value) }
+}
+
+// No header differs but this chunk's.
+pub spec fn Words.differs_only_at(self, before: Words, changed: Chunk) -> Bool {
+  every chunk: Chunk {
+    every field: Field {
+      chunk == changed or @get(chunk, field) == before.get(chunk, field)
+    }
+  }
+}
