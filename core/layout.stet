@@ -1,7 +1,7 @@
 // What the proofs know about the region: where its chunks are, and what their headers say. None of
 // this exists in a build. memory.stet proves that the real bytes agree with it.
 
-import ./memory { Chunk, Field, header_size, nil }
+import ./memory { Chunk, Field, nil }
 import ./size_class { granule }
 
 // The chunks of a region. The spare granules at `nil` and at `end` count as chunks that are in use.
@@ -23,6 +23,19 @@ pub spec fn Layout.size(self, chunk: Chunk) -> u32 { @sizes.get(chunk) else 0 }
 pub spec fn Layout.has(self, chunk: Chunk) -> Bool { @size(chunk) > 0 }
 
 pub spec fn Layout.is_used(self, chunk: Chunk) -> Bool { @has(chunk) and not @gaps.has(chunk) }
+
+pub spec fn Layout.is_spare(self, chunk: Chunk) -> Bool {
+  @is_used(chunk) and @size(chunk) == granule
+}
+
+pub spec fn Layout.is_gap_of(self, gap: Chunk, at_least: Int) -> Bool {
+  @gaps.has(gap) and @size(gap) >= at_least
+}
+
+// The size of a chunk that the allocator has handed out, or 0 if there's none at this position.
+pub spec fn Layout.reserved(self, chunk: Chunk) -> u32 {
+  if @gaps.has(chunk) or chunk == nil or chunk == @end { 0 } else { @size(chunk) }
+}
 
 // A gap's header has only its tag and two links.
 pub spec fn Layout.has_field(self, chunk: Chunk, field: Field) -> Bool {
@@ -88,6 +101,34 @@ pub spec fn Layout.without_gap(self, gap: Chunk) -> Layout {
     gaps: @gaps.without(gap),
     gap_before: @gap_before.without(gap +% @size(gap)),
   }
+}
+
+pub spec fn Layout.gap_bytes(self) -> Int {
+  opaque
+
+  claim 0 <= result <= 1 << 60
+
+  range_list(0, @end / granule).sum(number => @gap_size(u32.wrap(number * granule)))
+}
+
+pub spec fn Layout.gap_size(self, chunk: Chunk) -> u32 {
+  if @gaps.has(chunk) { @size(chunk) } else { 0 }
+}
+
+pub proof fn gap_bytes_follow(before: Layout, after: Layout, changed: Chunk) {
+  require before.end == after.end and changed % granule == 0 and changed + granule <= before.end
+  require every chunk: Chunk {
+    chunk == changed or after.gap_size(chunk) == before.gap_size(chunk)
+  }
+
+  claim after.gap_bytes() == before.gap_bytes() + after.gap_size(changed) - before.gap_size(changed)
+
+  sum_differs_at(
+    range_list(0, before.end / granule),
+    changed / granule,
+    number => before.gap_size(u32.wrap(number * granule)),
+    number => after.gap_size(u32.wrap(number * granule)),
+  )
 }
 
 // The value of each field of each chunk's header.

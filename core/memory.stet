@@ -56,6 +56,7 @@ spec fn has_word(bytes: [u8], position: Int, word: u32) -> Bool {
 // Makes memory whose last granule is at `end`, with no chunks in it yet.
 pub fn Memory.new(end: Chunk) -> Memory {
   claim result.is_sound() and identical(result.layout, Layout.empty(end))
+  claim result.layout.gap_bytes() == 0
 
   Memory { bytes: List.filled(Int(end) + granule, u8(0)), layout: proof_only(Layout.empty(end)) }
 }
@@ -88,6 +89,7 @@ pub inline fn Memory.get_wide(self, chunk: Chunk, field: Field) -> u64 {
 pub inline fn Memory.add_used(edit self, chunk: Chunk, size: u32) {
   proved require @is_sound() and @layout.is_clear(chunk, size)
   claim @is_sound() and identical(@layout, (old @layout).with_used(chunk, size))
+  claim @layout.gap_bytes() == (old @layout).gap_bytes()
   claim @words.differs_only_at(old @words, chunk) and @has_other_payloads_of(old self, chunk)
 
   @words = proof_only(with_header(@words, @bytes, chunk, 8))
@@ -97,16 +99,19 @@ pub inline fn Memory.add_used(edit self, chunk: Chunk, size: u32) {
 pub inline fn Memory.add_gap(edit self, gap: Chunk, size: u32) {
   proved require @is_sound() and @layout.is_clear(gap, size) and gap + size <= @layout.end
   claim @is_sound() and identical(@layout, (old @layout).with_gap(gap, size))
+  claim @layout.gap_bytes() == (old @layout).gap_bytes() + size
   claim @words.differs_only_at(old @words, gap) and @has_payloads_of(old self)
 
   @bytes.store_le32(Int(gap) + size - 4, size)
   @words = proof_only(with_header(@words, @bytes, gap, 8))
+  proof layout.gap_bytes_follow(@layout, @layout.with_gap(gap, size), gap)
   @layout = proof_only(@layout.with_gap(gap, size))
 }
 
 pub inline fn Memory.remove_used(edit self, chunk: Chunk) {
   proved require @is_sound() and @layout.is_used(chunk)
   claim @is_sound() and identical(@layout, (old @layout).without_used(chunk))
+  claim @layout.gap_bytes() == (old @layout).gap_bytes()
   claim identical(@words, old @words) and @has_other_payloads_of(old self, chunk)
 
   @layout = proof_only(@layout.without_used(chunk))
@@ -115,8 +120,10 @@ pub inline fn Memory.remove_used(edit self, chunk: Chunk) {
 pub inline fn Memory.remove_gap(edit self, gap: Chunk) {
   proved require @is_sound() and @layout.gaps.has(gap)
   claim @is_sound() and identical(@layout, (old @layout).without_gap(gap))
+  claim @layout.gap_bytes() == (old @layout).gap_bytes() - (old @layout).size(gap)
   claim identical(@words, old @words) and @has_payloads_of(old self)
 
+  proof layout.gap_bytes_follow(@layout, @layout.without_gap(gap), gap)
   @layout = proof_only(@layout.without_gap(gap))
 }
 
@@ -152,11 +159,13 @@ pub spec fn Memory.payload(self, chunk: Chunk) -> [u8] {
 }
 
 pub spec fn Memory.has_payloads_of(self, before: Memory) -> Bool {
-  every chunk: Chunk { @payload(chunk) == before.payload(chunk) }
+  every chunk: Chunk { identical(@payload(chunk), before.payload(chunk)) }
 }
 
 pub spec fn Memory.has_other_payloads_of(self, before: Memory, changed: Chunk) -> Bool {
-  every chunk: Chunk { chunk == changed or @payload(chunk) == before.payload(chunk) }
+  every chunk: Chunk {
+    chunk == changed or identical(@payload(chunk), before.payload(chunk))
+  }
 }
 
 // Reads the first `count` words of a chunk's header from the bytes.

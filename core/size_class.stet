@@ -11,14 +11,37 @@ pub const class_count = 768
 pub type SizeClass = Int where 0 <= it < class_count
 
 pub fn class_of(size: u32) -> SizeClass {
+  claim result == class_number(size)
+
   granules = size >> 4
   shift = (granules | 32).bit_width() - 6
   shift * 32 + Int(granules >> shift)
 }
 
+// The same, in a form that keeps the bit tricks out of the allocator's proofs.
+pub spec fn class_number(size: u32) -> u32 {
+  opaque
+
+  claim result < class_count
+
+  granules = size >> 4
+  shift = (granules | 32).bit_width() - 6
+  u32(shift * 32 + (granules >> shift))
+}
+
 // The allocator takes a gap from any class above the request's own without looking at its size.
 pub proof fn a_higher_class_is_larger(gap: u32, wanted: u32) {
   claim if class_of(gap) > class_of(wanted) { gap > wanted } by bits
+}
+
+pub proof fn higher_classes_are_larger(wanted: u32) {
+  claim every gap: u32 {
+    (class_number(gap) <= class_number(wanted) or gap > wanted)
+      and (class_number(gap) >= class_number(wanted) or gap < wanted)
+  } by {
+    a_higher_class_is_larger(gap, wanted)
+    a_higher_class_is_larger(wanted, gap)
+  }
 }
 
 test class_of {
