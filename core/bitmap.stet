@@ -12,6 +12,12 @@ pub spec fn is_set(word: u64, bit: Bit) -> Bool {
   ((word >> bit) & 1) == 1
 }
 
+pub inline fn has(word: u64, bit: Bit) -> Bool {
+  claim result == is_set(word, bit)
+
+  (word & (u64(1) << bit)) != 0
+}
+
 pub inline fn with_bit(word: u64, bit: Bit) -> u64 {
   claim every each: Bit { is_set(result, each) == (each == bit or is_set(word, each)) }
   claim result != 0
@@ -43,4 +49,16 @@ pub inline fn lowest_bit_from(word: u64, first: Bit) -> Bit? {
 
   rest = word >> first
   if rest == 0 { none } else { first + rest.trailing_zeros() }
+}
+
+// Returns the highest bit that's set, from `last` down.
+pub inline fn highest_bit_to(word: u64, last: Bit) -> Bit? {
+  claim if result is some(bit) { bit <= last and is_set(word, bit) }
+  claim every each: Bit {
+    if each <= last and is_set(word, each) { result is some(bit) and each <= bit }
+  }
+
+  // This puts the last bit at the top, and drops those above it.
+  rest = word <<% (63 - last)
+  if rest == 0 { none } else { last - rest.leading_zeros() }
 }
