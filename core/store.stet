@@ -9,6 +9,7 @@
 
 import ./address { Address }
 import ./block_index { BlockIndex }
+import ./chains { Chains }
 import ./claim_tree
 import ./holdings { holder }
 import ./memory { Chunk, Field, header_size, nil }
@@ -26,7 +27,13 @@ const claim_count: Field = 20
 // The owner of a block that has been freed, and that only claims keep alive.
 const nobody: u32 = 0xffff_ffff
 
-pub type Store { region: Region, index: BlockIndex, last_serial: u64 }
+pub type Store {
+  region: Region,
+  index: BlockIndex,
+  last_serial: u64,
+  block_lists: ProofOnly<Chains> = proof_only(Chains.empty()),
+  record_lists: ProofOnly<Chains> = proof_only(Chains.empty()),
+}
 
 // Serial numbers count on from the heap's secret, and would repeat only after 2^64 blocks.
 pub fn Store.new(capacity: Capacity, heap_secret: Int) -> Store {
@@ -48,7 +55,7 @@ pub fn Store.add_block(edit self, owner: u32, edit first_block: Chunk, size: Siz
   cost = try u32.of(block_cost(size))
   block = try @region.reserve(cost)
   @last_serial = @last_serial +% 1
-  holdings.link(edit @region, edit first_block, block, owner)
+  holdings.link(edit @region, edit @block_lists, edit first_block, block, owner)
   @region.set(block, requested_size, u32(size))
   @region.set(block, claim_tree.root, nil)
   @region.set(block, serial_number, u32.wrap(@last_serial))
@@ -60,7 +67,7 @@ pub fn Store.add_block(edit self, owner: u32, edit first_block: Chunk, size: Siz
 
 // Ends the owner's hold on a block.
 pub fn Store.disown(edit self, block: Chunk, edit first_block: Chunk) {
-  holdings.unlink(edit @region, edit first_block, block)
+  holdings.unlink(edit @region, edit @block_lists, edit first_block, block)
   @region.set(block, holder, nobody)
   @free_if_unkept(block)
 }
@@ -68,7 +75,7 @@ pub fn Store.disown(edit self, block: Chunk, edit first_block: Chunk) {
 // Records a component's first claim on a block, and returns false if there's no room.
 pub fn Store.add_record(edit self, block: Chunk, claimant: u32, edit first_claim: Chunk) -> Bool {
   record = @region.reserve(record_size) else return false
-  holdings.link(edit @region, edit first_claim, record, claimant)
+  holdings.link(edit @region, edit @record_lists, edit first_claim, record, claimant)
   @region.set(record, claimed_block, block)
   @region.set(record, claim_count, 1)
   claim_tree.insert(edit @region, claim_tree.search(@region, block, claimant), record)
@@ -79,7 +86,7 @@ pub fn Store.add_record(edit self, block: Chunk, claimant: u32, edit first_claim
 pub fn Store.remove_record(edit self, record: Chunk, edit first_claim: Chunk) {
   block = @region.get(record, claimed_block)
   claim_tree.remove(edit @region, claim_tree.search(@region, block, @region.get(record, holder)))
-  holdings.unlink(edit @region, edit first_claim, record)
+  holdings.unlink(edit @region, edit @record_lists, edit first_claim, record)
   @region.release(record)
   @free_if_unkept(block)
 }
