@@ -7,19 +7,20 @@ fn height(region: Region, record: Chunk) -> Int {
 
 test "the tree agrees with a Map, and is no deeper than a slot has bits" (seed: u32) {
   var rng = random.new(seed), region = Region.new(4096), model = Map<u32, Chunk>()
+  var trees: ProofOnly<Forest> = proof_only(Forest.empty())
   block = try region.reserve(32)
   region.set(block, root, nil)
   for _ in 0..300 {
     slot = u32(rng.below(64))
-    link = search(region, block, slot)
-    expect link.record(region) == (model.get(slot) else nil)
+    link = search(region, trees, block, slot)
+    expect link.record(region, trees) == (model.get(slot) else nil)
     if model.swap_remove(slot) is some(record) {
-      remove(edit region, link)
+      remove(edit region, edit trees, link)
       region.release(record)
     } else {
       record = try region.reserve(32)
       region.set(record, holder, slot)
-      insert(edit region, link, record)
+      insert(edit region, edit trees, link, record)
       model[slot] = record
     }
 
@@ -27,5 +28,5 @@ test "the tree agrees with a Map, and is no deeper than a slot has bits" (seed: 
     expect height(region, region.get(block, root)) <= 7
   }
 
-  expect records(region, block).sorted() == model.values().sorted()
+  expect records(region, trees, block).sorted() == model.values().sorted()
 }

@@ -11,6 +11,7 @@ import ./address { Address }
 import ./block_index { BlockIndex }
 import ./chains { Chains }
 import ./claim_tree
+import ./forest { Forest }
 import ./holdings { holder }
 import ./memory { Chunk, Field, header_size, nil }
 import ./region { Capacity, Region }
@@ -33,6 +34,7 @@ pub type Store {
   last_serial: u64,
   block_lists: ProofOnly<Chains> = proof_only(Chains.empty()),
   record_lists: ProofOnly<Chains> = proof_only(Chains.empty()),
+  trees: ProofOnly<Forest> = proof_only(Forest.empty()),
 }
 
 // Serial numbers count on from the heap's secret, and would repeat only after 2^64 blocks.
@@ -78,14 +80,23 @@ pub fn Store.add_record(edit self, block: Chunk, claimant: u32, edit first_claim
   holdings.link(edit @region, edit @record_lists, edit first_claim, record, claimant)
   @region.set(record, claimed_block, block)
   @region.set(record, claim_count, 1)
-  claim_tree.insert(edit @region, claim_tree.search(@region, block, claimant), record)
+  claim_tree.insert(
+    edit @region,
+    edit @trees,
+    claim_tree.search(@region, @trees, block, claimant),
+    record,
+  )
   true
 }
 
 // Ends all the claims that a record counts.
 pub fn Store.remove_record(edit self, record: Chunk, edit first_claim: Chunk) {
   block = @region.get(record, claimed_block)
-  claim_tree.remove(edit @region, claim_tree.search(@region, block, @region.get(record, holder)))
+  claim_tree.remove(
+    edit @region,
+    edit @trees,
+    claim_tree.search(@region, @trees, block, @region.get(record, holder)),
+  )
   holdings.unlink(edit @region, edit @record_lists, edit first_claim, record)
   @region.release(record)
   @free_if_unkept(block)
@@ -107,7 +118,7 @@ inline fn Store.free_if_unkept(edit self, block: Chunk) {
 }
 
 pub inline fn Store.record_of(self, block: Chunk, claimant: u32) -> Chunk? {
-  record = claim_tree.search(@region, block, claimant).record(@region)
+  record = claim_tree.search(@region, @trees, block, claimant).record(@region, @trees)
   if record == nil { none } else { record }
 }
 
@@ -162,7 +173,8 @@ pub fn Store.owner_of(self, block: Chunk) -> u32? {
 
 // Returns each claimant's slot, with its number of claims.
 pub fn Store.claims_on(self, block: Chunk) -> List<(u32, u32)> {
-  claim_tree.records(@region, block).map(record => (@region.get(record, holder), @count_of(record)))
+  claim_tree.records(@region, @trees, block)
+    .map(record => (@region.get(record, holder), @count_of(record)))
 }
 
 // The caller checks that the range is inside a block.

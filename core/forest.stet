@@ -1,0 +1,175 @@
+// What the proofs know about the shape of every block's claim tree. None of this exists in a build.
+// The places in a tree are numbered as in a binary heap: the root is 1, and the places below `n`
+// are `2 * n` and `2 * n + 1`.
+
+import ./memory { Chunk, nil }
+
+// A slot has 32 bits, so two slots part ways by this depth.
+pub const max_depth = 32
+
+pub type Depth = Int where 0 <= it <= max_depth
+
+// The block that a record claims, and its claimant's slot.
+pub data Key { block: Chunk, slot: u32 }
+
+pub spec data Forest {
+  blocks: SpecSet<Chunk>,
+  keys: SpecMap<Chunk, Key>,
+  records: SpecMap<(Chunk, u32), Chunk>,
+  depths: SpecMap<Chunk, Depth>,
+  occupants: SpecMap<(Chunk, Int), Chunk>,
+}
+
+pub spec fn Forest.empty() -> Forest {
+  Forest {
+    blocks: SpecSet(),
+    keys: SpecMap(),
+    records: SpecMap(),
+    depths: SpecMap(),
+    occupants: SpecMap(),
+  }
+}
+
+pub spec fn Forest.has(self, record: Chunk) -> Bool { @keys.has(record) }
+
+pub spec fn Forest.key(self, record: Chunk) -> Key {
+  @keys.get(record) else Key { block: nil, slot: 0 }
+}
+
+pub spec fn Forest.record_of(self, block: Chunk, slot: u32) -> Chunk {
+  @records.get((block, slot)) else nil
+}
+
+pub spec fn Forest.depth(self, record: Chunk) -> Depth { @depths.get(record) else 0 }
+
+pub spec fn Forest.place_of(self, record: Chunk) -> Int { place(@key(record).slot, @depth(record)) }
+
+pub spec fn Forest.at(self, block: Chunk, place_number: Int) -> Chunk {
+  @occupants.get((block, place_number)) else nil
+}
+
+// Where a search for this slot is after `depth` steps.
+pub spec fn place(slot: u32, depth: Depth) -> Int {
+  opaque
+
+  claim 1 << depth <= result < 2 << depth and result < 1 << 33
+
+  if depth == 0 { 1 } else { 2 * place(slot, depth - 1) + (slot >> (depth - 1)) % 2 }
+}
+
+// The maps agree with each other, and each record but a root has a parent.
+pub spec fn Forest.is_sound(self) -> Bool {
+  opaque
+
+  (every record: Chunk {
+    if @has(record) {
+      key = @key(record)
+      record != nil
+        and @blocks.has(key.block)
+        and not @blocks.has(record)
+        and @record_of(key.block, key.slot) == record
+        and @at(key.block, @place_of(record)) == record
+        and (@place_of(record) == 1 or @at(key.block, @place_of(record) / 2) != nil)
+    }
+  })
+    and every block: Chunk {
+      (every slot: u32 {
+        record = @record_of(block, slot)
+        record == nil or (@has(record) and @key(record) == Key { block, slot })
+      })
+        and every number: Int {
+          record = @at(block, number)
+          record == nil
+            or (@has(record) and @key(record).block == block and @place_of(record) == number)
+        }
+    }
+}
+
+pub spec fn Forest.with_record(self, record: Chunk, key: Key, depth: Depth) -> Forest {
+  Forest {
+    ..self,
+    keys: @keys.with_entry(record, key),
+    records: @records.with_entry((key.block, key.slot), record),
+    depths: @depths.with_entry(record, depth),
+    occupants: @occupants.with_entry((key.block, place(key.slot, depth)), record),
+  }
+}
+
+// Takes out a record, and moves a leaf into its place. The leaf may be the record itself.
+pub spec fn Forest.without(self, record: Chunk, leaf: Chunk) -> Forest {
+  key = @key(record)
+  Forest {
+    ..self,
+    keys: @keys.without(record),
+    records: @records.without((key.block, key.slot)),
+    depths: @depths.with_entry(leaf, @depth(record)),
+    occupants: @occupants.with_entry((key.block, @place_of(record)), leaf)
+      .without((key.block, @place_of(leaf))),
+  }
+}
+
+// One record is the other, or is below it in the same tree.
+pub spec fn Forest.is_under(self, lower: Chunk, upper: Chunk) -> Bool {
+  @has(lower)
+    and @has(upper)
+    and @key(lower).block == @key(upper).block
+    and @depth(lower) >= @depth(upper)
+    and place(@key(lower).slot, @depth(upper)) == @place_of(upper)
+}
+
+pub spec fn Forest.is_leaf(self, record: Chunk) -> Bool {
+  block = @key(record).block
+  @at(block, 2 * @place_of(record)) == nil and @at(block, 2 * @place_of(record) + 1) == nil
+}
+
+pub proof fn removal_keeps_shape(forest: Forest, record: Chunk, leaf: Chunk) {
+  require forest.is_sound() and forest.is_under(leaf, record) and forest.is_leaf(leaf)
+  claim forest.without(record, leaf).is_sound()
+}
+
+pub proof fn a_place_has_one_depth(a: u32, a_depth: Depth, b: u32, b_depth: Depth) {
+  claim if place(a, a_depth) == place(b, b_depth) { a_depth == b_depth }
+
+  if a_depth > 0 and b_depth > 0 { a_place_has_one_depth(a, a_depth - 1, b, b_depth - 1) }
+}
+
+// Two searches that are at the same place came the same way.
+pub proof fn paths_only_diverge(a: u32, b: u32, shallow: Depth, deep: Depth) {
+  require shallow <= deep and place(a, deep) == place(b, deep)
+  claim place(a, shallow) == place(b, shallow)
+
+  if shallow < deep { paths_only_diverge(a, b, shallow, deep - 1) }
+}
+
+// A place and the bits that are left make up the whole slot.
+pub proof fn a_path_names_its_slot(a: u32, b: u32, depth: Depth) {
+  require place(a, depth) == place(b, depth) and Int(a) >> depth == Int(b) >> depth
+  claim a == b
+
+  if depth > 0 { a_path_names_its_slot(a, b, depth - 1) }
+}
+
+// The way from the root to a record has no empty place.
+pub proof fn has_ancestors(forest: Forest, block: Chunk, slot: u32, shallow: Depth, deep: Depth) {
+  require forest.is_sound() and shallow <= deep and forest.at(block, place(slot, deep)) != nil
+  claim forest.at(block, place(slot, shallow)) != nil
+
+  if shallow < deep { has_ancestors(forest, block, slot, shallow, deep - 1) }
+}
+
+// A child is one level below its parent, and its slot leads through the parent's place.
+pub proof fn child_is_under(forest: Forest, parent: Chunk, child: Chunk) {
+  require forest.is_sound() and forest.has(parent) and forest.has(child)
+  require forest.key(child).block == forest.key(parent).block
+  require forest.place_of(child) / 2 == forest.place_of(parent)
+  claim forest.depth(child) == forest.depth(parent) + 1 and forest.is_under(child, parent)
+
+  prove forest.depth(child) > 0
+
+  a_place_has_one_depth(
+    forest.key(child).slot,
+    forest.depth(child) - 1,
+    forest.key(parent).slot,
+    forest.depth(parent),
+  )
+}
