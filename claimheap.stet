@@ -103,9 +103,9 @@ pub fn ClaimHeap.allocate(edit self, owner: Component, size: Int) -> Address fai
   edit account = @accounts.get(owner) else fail :no_such_component
   if size < 0 { fail :negative_size }
   if size > account.quota or not account.can_afford(block_cost(size)) { fail :over_quota }
-  start = @store.add_block(owner.slot, edit account.first_block, size) else fail :no_room
+  block = @store.add_block(owner.slot, edit account.first_block, size) else fail :no_room
   account.pay(block_cost(size))
-  start
+  @store.start_of(block)
 }
 
 // Lets go of a block as its owner, by any address in it. The block lives on if it has claims.

@@ -15,7 +15,7 @@ import ./memory { Chunk, Field, header_size, nil }
 import ./region { Region }
 
 // The field of a block's header that has the root.
-pub const root: Field = 20
+const root: Field = 20
 
 const left: Field = 24
 const right: Field = 28
@@ -28,6 +28,31 @@ pub inline fn Link.record(self, region: Region, trees: ProofOnly<Forest>) -> Chu
   claim result == @target(trees)
 
   region.get(@parent, @field)
+}
+
+// Gives a new block an empty tree.
+pub inline fn plant(edit region: Region, edit trees: ProofOnly<Forest>, block: Chunk) {
+  proved require are_in(trees, region) and region.reserved(block) >= header_size
+  proved require not trees.has(block) and not trees.blocks.has(block)
+  claim are_in(trees, region) and identical(trees, (old trees).with_block(block))
+  claim changed_only_links(old region, region, trees, nil)
+
+  region.set(block, root, nil)
+  trees = proof_only(trees.with_block(block))
+}
+
+pub inline fn is_empty(region: Region, trees: ProofOnly<Forest>, block: Chunk) -> Bool {
+  proved require are_in(trees, region) and trees.blocks.has(block)
+  claim result == every slot: u32 { trees.record_of(block, slot) == nil }
+  claim if result { are_in(trees.without_block(block), region) }
+
+  record = region.get(block, root)
+  prove record == nil or trees.record_of(block, trees.key(record).slot) != nil
+  prove every slot: u32 { trees.record_of(block, slot) == nil or record != nil } by {
+    forest.has_ancestors(trees, block, slot, 0, trees.depth(trees.record_of(block, slot)))
+  }
+
+  record == nil
 }
 
 // The link's record is nil if this component has no claim. Any change to the tree spoils the link.
@@ -89,12 +114,9 @@ pub inline fn insert(
 // agree on the bits that led there.
 pub inline fn remove(edit region: Region, edit trees: ProofOnly<Forest>, link: Link) {
   spec removed = link.target(old trees)
-  spec key = (old trees).key(removed)
   proved require are_in(trees, region) and link.is_in(trees) and removed != nil
   claim are_in(trees, region) and changed_only_links(old region, region, old trees, nil)
-  claim identical(trees.blocks, (old trees).blocks)
-  claim identical(trees.keys, (old trees).keys.without(removed))
-  claim identical(trees.records, (old trees).records.without((key.block, key.slot)))
+  claim trees.is_without(old trees, removed)
 
   record = link.record(region, trees)
   leaf_link = find_leaf(region, trees, link)

@@ -9,7 +9,7 @@ test "the tree agrees with a Map, and is no deeper than a slot has bits" (seed: 
   var rng = random.new(seed), region = Region.new(4096), model = Map<u32, Chunk>()
   var trees: ProofOnly<Forest> = proof_only(Forest.empty())
   block = try region.reserve(32)
-  region.set(block, root, nil)
+  plant(edit region, edit trees, block)
   for _ in 0..300 {
     slot = u32(rng.below(64))
     link = search(region, trees, block, slot)

@@ -85,6 +85,14 @@ pub spec fn Forest.is_sound(self) -> Bool {
     }
 }
 
+pub spec fn Forest.with_block(self, block: Chunk) -> Forest {
+  Forest { ..self, blocks: @blocks.with_key(block) }
+}
+
+pub spec fn Forest.without_block(self, block: Chunk) -> Forest {
+  Forest { ..self, blocks: @blocks.without(block) }
+}
+
 pub spec fn Forest.with_record(self, record: Chunk, key: Key, depth: Depth) -> Forest {
   Forest {
     ..self,
@@ -106,6 +114,14 @@ pub spec fn Forest.without(self, record: Chunk, leaf: Chunk) -> Forest {
     occupants: @occupants.with_entry((key.block, @place_of(record)), leaf)
       .without((key.block, @place_of(leaf))),
   }
+}
+
+// It has the same blocks and records but this one, though others may have moved.
+pub spec fn Forest.is_without(self, before: Forest, record: Chunk) -> Bool {
+  key = before.key(record)
+  identical(@blocks, before.blocks)
+    and identical(@keys, before.keys.without(record))
+    and identical(@records, before.records.without((key.block, key.slot)))
 }
 
 // One record is the other, or is below it in the same tree.

@@ -138,6 +138,13 @@ pub spec fn Words.get(self, chunk: Chunk, field: Field) -> u32 {
   @values.get((chunk, field)) else 0
 }
 
+// A field and the next, as one number.
+pub spec fn Words.get_wide(self, chunk: Chunk, field: Field) -> Int {
+  require field < 28
+
+  @get(chunk, field) + (@get(chunk, field + 4) << 32)
+}
+
 pub spec fn Words.set(self, chunk: Chunk, field: Field, value: u32) -> Words {
   Words { values: @values.with_entry((chunk, field), value) }
 }

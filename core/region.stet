@@ -61,6 +61,13 @@ pub inline fn Region.get(self, chunk: Chunk, field: Field) -> u32 {
   @memory.get(chunk, field)
 }
 
+pub inline fn Region.get_wide(self, chunk: Chunk, field: Field) -> u64 {
+  proved require @is_sound() and field < 28 and field + 4 < @reserved(chunk)
+  claim result == @words().get_wide(chunk, field)
+
+  @memory.get_wide(chunk, field)
+}
+
 pub inline fn Region.set(edit self, chunk: Chunk, field: Field, value: u32) {
   proved require @is_sound() and field != tag
   proved require field < @reserved(chunk) or (chunk == nil and field < granule)
