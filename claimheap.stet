@@ -85,7 +85,7 @@ pub fn ClaimHeap.remove_component(edit self, component: Component) fails Refusal
   claim never allocates
 
   account = @accounts.close(component) else fail :no_such_component
-  @store.remove_holdings(account.first_block, account.first_claim)
+  @store.remove_holdings(component.slot, account.first_block, account.first_claim)
 }
 
 // Makes a block of zeros that the component owns, and returns the address of its first byte.

@@ -222,3 +222,55 @@ pub proof fn liveness_follows(before: Ledger, after: Ledger, changed: Chunk) {
   require after.has(changed) == after.is_kept(changed)
   claim after.has_just_kept_blocks()
 }
+
+// The other components hold just what they did, and are charged the same for it.
+pub spec fn Ledger.spares_others(self, before: Ledger, actor: u32) -> Bool {
+  every slot: u32 {
+    slot == actor
+      or (@charge(slot) == before.charge(slot) and every block: Chunk {
+        @owns(slot, block) == before.owns(slot, block)
+          and @claims(slot, block) == before.claims(slot, block)
+      })
+  }
+}
+
+// Each block was already live, with the same size and serial number.
+pub spec fn Ledger.has_no_new_block(self, before: Ledger) -> Bool {
+  every block: Chunk {
+    if @has(block) {
+      before.has(block)
+        and @entry(block).size == before.entry(block).size
+        and @entry(block).serial == before.entry(block).serial
+    }
+  }
+}
+
+pub proof fn disowning(before: Ledger, slot: u32, block: Chunk) {
+  spec after = before.disowned(block).settled(block)
+
+  require before.owns(slot, block)
+
+  claim after.spares_others(before, slot)
+    and after.has_no_new_block(before)
+    and after.differs_only_at(before, block)
+  claim after.holdings(slot) == before.holdings(slot) - 1
+  claim after.charge(slot)
+    == before.charge(slot) - if before.claims(slot, block) > 0 { 0 } else { before.cost(block) }
+
+  totals_follow(before, after, block)
+}
+
+pub proof fn unclaiming(before: Ledger, slot: u32, block: Chunk) {
+  spec after = before.without_claims(slot, block).settled(block)
+
+  require before.claims(slot, block) > 0
+
+  claim after.spares_others(before, slot)
+    and after.has_no_new_block(before)
+    and after.differs_only_at(before, block)
+  claim after.holdings(slot) == before.holdings(slot) - 1
+  claim after.charge(slot)
+    == before.charge(slot) - 32 - if before.owns(slot, block) { 0 } else { before.cost(block) }
+
+  totals_follow(before, after, block)
+}

@@ -11,6 +11,7 @@ must not panic
 
 part proofs/store
 
+import cost
 import ./address { Address }
 import ./block_index { BlockIndex }
 import ./chains { Chains }
@@ -95,12 +96,12 @@ pub fn Store.add_block(edit self, owner: u32, edit first_block: Chunk, size: Siz
     identical(self, old self)
   }
 
-  cost = try u32.of(block_cost(size))
-  block = try @region.reserve(cost)
+  chunk_size = try u32.of(block_cost(size))
+  block = try @region.reserve(chunk_size)
   proof stays_stored(old self, @region, block)
   @last_serial = @last_serial +% 1
   @link_block(block, owner, edit first_block, u32(size))
-  @index.add(block, cost)
+  @index.add(block, chunk_size)
   @ledger =
     proof_only(@ledger.with_block(block, Entry { size: u32(size), serial: @last_serial, owner }))
   proof {
@@ -173,6 +174,7 @@ pub fn Store.disown(edit self, block: Chunk, edit first_block: Chunk) {
   claim @is_sound() and identical(@ledger, (old @ledger).disowned(block).settled(block))
   claim first_block == @first_block(owner) and @first_claim(owner) == (old self).first_claim(owner)
   claim @spares_others(old self, owner)
+  claim cost.steps() <= 0
 
   @unlink_block(block, edit first_block)
   @free_if_unkept(block)
@@ -288,6 +290,7 @@ pub fn Store.remove_record(edit self, record: Chunk, edit first_claim: Chunk) {
   claim first_claim == @first_claim(key.slot)
     and @first_block(key.slot) == (old self).first_block(key.slot)
   claim @spares_others(old self, key.slot)
+  claim cost.steps() <= 66
 
   block = @free_record(record, edit first_claim)
   @free_if_unkept(block)
@@ -302,6 +305,7 @@ inline fn Store.free_record(edit self, record: Chunk, edit first_claim: Chunk) -
   claim first_claim == @first_claim(key.slot)
     and @first_block(key.slot) == (old self).first_block(key.slot)
   claim @spares_others(old self, key.slot)
+  claim cost.steps() <= 66
 
   proof record_is_stored(self, record)
   block = @region.get(record, claimed_block)
@@ -338,6 +342,7 @@ inline fn Store.unlink_record(edit self, record: Chunk, block: Chunk, edit first
     and @region.has_chunks_of(old @region)
     and first_claim == @first_claim(slot)
   claim @has_data_of(old self, record)
+  claim cost.steps() <= 66
 
   link = claim_tree.search(@region, @trees, block, @region.get(record, holder))
   claim_tree.remove(edit @region, edit @trees, link)
@@ -349,10 +354,39 @@ inline fn Store.unlink_record(edit self, record: Chunk, block: Chunk, edit first
 }
 
 // Lets go of everything on a component's two lists, and looks at no other holding.
-pub fn Store.remove_holdings(edit self, first_block: Chunk, first_claim: Chunk) {
+pub fn Store.remove_holdings(edit self, _slot: u32, first_block: Chunk, first_claim: Chunk) {
+  proved require @is_sound()
+    and first_block == @first_block(_slot)
+    and first_claim == @first_claim(_slot)
+  claim @has_let_go_since(old self, _slot)
+    and @first_block(_slot) == nil
+    and @first_claim(_slot) == nil
+  claim cost.steps() <= 67 * (old @ledger).holdings(_slot)
+
   var block = first_block, record = first_claim
-  while block != nil { @disown(copy block, edit block) }
-  while record != nil { @remove_record(copy record, edit record) }
+  while block != nil {
+    invariant @has_let_go_since(old self, _slot)
+      and block == @first_block(_slot)
+      and record == @first_claim(_slot)
+    invariant cost.steps() <= 67 * ((old @ledger).holdings(_slot) - @ledger.holdings(_slot))
+    decreases @ledger.holdings(_slot)
+
+    proof firsts_are_held(self, _slot)
+    proof ledger.disowning(@ledger, _slot, block)
+    @disown(copy block, edit block)
+  }
+
+  while record != nil {
+    invariant @has_let_go_since(old self, _slot)
+      and @first_block(_slot) == nil
+      and record == @first_claim(_slot)
+    invariant cost.steps() <= 67 * ((old @ledger).holdings(_slot) - @ledger.holdings(_slot))
+    decreases @ledger.holdings(_slot)
+
+    proof firsts_are_held(self, _slot)
+    proof ledger.unclaiming(@ledger, _slot, @key(record).block)
+    @remove_record(copy record, edit record)
+  }
 }
 
 // This is the only place where a block ends.
@@ -562,6 +596,14 @@ pub spec fn Store.spares_others(self, before: Store, actor: u32) -> Bool {
         or (@first_block(slot) == before.first_block(slot)
           and @first_claim(slot) == before.first_claim(slot))
     }
+}
+
+// All that has happened is that one component has let go of some things.
+pub spec fn Store.has_let_go_since(self, before: Store, actor: u32) -> Bool {
+  @is_sound()
+    and @spares_others(before, actor)
+    and @ledger.spares_others(before.ledger, actor)
+    and @ledger.has_no_new_block(before.ledger)
 }
 
 pub spec fn Store.is_sound(self) -> Bool { @is_consistent() and @ledger.has_just_kept_blocks() }

@@ -146,3 +146,32 @@ proof fn record_is_struck(before: Store, after: Store, record: Chunk) {
   claim counts_match(after.ledger, after.trees)
   claim headers_match(after.ledger, after.trees, after.region.words())
 }
+
+proof fn firsts_are_held(store: Store, slot: u32) {
+  spec record = store.first_claim(slot)
+
+  require store.is_sound()
+
+  claim store.first_block(slot) == nil or store.ledger.owns(slot, store.first_block(slot))
+  claim record == nil
+    or (store.is_record(record)
+      and store.key(record).slot == slot
+      and store.ledger.claims(slot, store.key(record).block) > 0)
+
+  holdings.first_tells_if_empty(store.block_lists, store.region, slot)
+  holdings.first_tells_if_empty(store.record_lists, store.region, slot)
+  if record != nil { record_is_stored(store, record) }
+}
+
+pub proof fn empty_lists_hold_nothing(store: Store, slot: u32) {
+  require store.is_sound() and store.first_block(slot) == nil and store.first_claim(slot) == nil
+  claim store.ledger.charge(slot) == 0
+    and every block: Chunk { not store.ledger.keeps(slot, block) }
+
+  holdings.first_tells_if_empty(store.block_lists, store.region, slot)
+  holdings.first_tells_if_empty(store.record_lists, store.region, slot)
+  prove every block: Chunk { not store.ledger.owns(slot, block) }
+  prove every block: Chunk { store.trees.record_of(block, slot) == nil }
+  prove every block: Chunk { store.ledger.claims(slot, block) == 0 }
+  ledger.nothing_costs_nothing(store.ledger, slot)
+}
