@@ -7,7 +7,8 @@ pub module
 
 import ./core/accounts { Accounts }
 import ./core/address
-import ./core/memory { Chunk }
+import ./core/ledger { Ledger }
+import ./core/memory { Chunk, nil }
 import ./core/region
 import ./core/store { Store }
 
@@ -60,6 +61,10 @@ pub const record_cost = store.record_size
 
 // It's unique because a silent copy would duplicate the whole region, and every handle's meaning.
 pub unique type ClaimHeap { accounts: Accounts, store: Store }
+  // The region has just the blocks that someone keeps and the records of their claims, undamaged.
+  claim @store.is_sound()
+  // Each component is charged for just what it holds, and one that's gone holds nothing.
+  claim books_balance(@accounts, @store)
 
 // Makes a heap whose blocks and claim records can add up to `capacity` bytes. The secret should be
 // a large random number. A component that knew it could make a heap of its own with the same one,
@@ -73,7 +78,9 @@ pub fn ClaimHeap.add_component(edit self, quota: Size) -> Component {
   claim (old self).usage(result) is none and @usage(result) == Usage { quota, charge: 0 }
   claim others_are_untouched(old self, self, result)
 
-  @accounts.open(quota)
+  component = @accounts.open(quota)
+  proof store.empty_lists_hold_nothing(@store, component.slot)
+  component
 }
 
 // Frees all of a component's blocks and releases all of its claims, in time proportional to their
@@ -83,6 +90,7 @@ pub fn ClaimHeap.remove_component(edit self, component: Component) fails Refusal
   claim others_are_untouched(old self, self, component)
   claim if fails { identical(self, old self) }
   claim never allocates
+  claim never panics
 
   account = @accounts.close(component) else fail :no_such_component
   @store.remove_holdings(component.slot, account.first_block, account.first_claim)
@@ -99,12 +107,14 @@ pub fn ClaimHeap.allocate(edit self, owner: Component, size: Int) -> Address fai
   claim others_are_untouched(old self, self, owner)
   claim if fails { identical(self, old self) }
   claim never allocates
+  claim never panics
 
   edit account = @accounts.get(owner) else fail :no_such_component
   if size < 0 { fail :negative_size }
   if size > account.quota or not account.can_afford(block_cost(size)) { fail :over_quota }
   block = @store.add_block(owner.slot, edit account.first_block, size) else fail :no_room
   account.pay(block_cost(size))
+  proof ledger.totals_follow(old @store.ledger, @store.ledger, block)
   @store.start_of(block)
 }
 
@@ -113,10 +123,12 @@ pub fn ClaimHeap.free(edit self, owner: Component, target: Address) fails Refusa
   claim others_are_untouched(old self, self, owner)
   claim if fails { identical(self, old self) }
   claim never allocates
+  claim never panics
 
   edit account = @accounts.get(owner) else fail :no_such_component
   block = @store.find(target) else fail :no_such_block
   if not @store.is_owner(block, owner.slot) { fail :not_owner }
+  proof ledger.disowning(@store.ledger, owner.slot, block)
   if @store.record_of(block, owner.slot) is none { account.refund(@store.cost_of(block)) }
   @store.disown(block, edit account.first_block)
 }
@@ -135,12 +147,14 @@ pub fn ClaimHeap.claim(edit self, claimant: Component, target: Address) fails Re
   claim others_are_untouched(old self, self, claimant)
   claim if fails { identical(self, old self) }
   claim never allocates
+  claim never panics
 
   edit account = @accounts.get(claimant) else fail :no_such_component
   block = @store.find(target) else fail :no_such_block
   if @store.record_of(block, claimant.slot) is some(record) {
     count = @store.count_of(record).checked_add(1) else fail :too_many_claims
     @store.set_count(record, count)
+    proof ledger.totals_follow(old @store.ledger, @store.ledger, block)
     return
   }
 
@@ -148,6 +162,7 @@ pub fn ClaimHeap.claim(edit self, claimant: Component, target: Address) fails Re
   if not account.can_afford(cost) { fail :over_quota }
   if not @store.add_record(block, claimant.slot, edit account.first_claim) { fail :no_room }
   account.pay(cost)
+  proof ledger.totals_follow(old @store.ledger, @store.ledger, block)
 }
 
 // Undoes one of the component's claims on a block, by any address in it.
@@ -155,6 +170,7 @@ pub fn ClaimHeap.release(edit self, claimant: Component, target: Address) fails 
   claim others_are_untouched(old self, self, claimant)
   claim if fails { identical(self, old self) }
   claim never allocates
+  claim never panics
 
   edit account = @accounts.get(claimant) else fail :no_such_component
   block = @store.find(target) else fail :no_such_block
@@ -162,15 +178,19 @@ pub fn ClaimHeap.release(edit self, claimant: Component, target: Address) fails 
   count = @store.count_of(record)
   if count > 1 {
     @store.set_count(record, count - 1)
+    proof ledger.totals_follow(old @store.ledger, @store.ledger, block)
     return
   }
 
+  proof ledger.unclaiming(@store.ledger, claimant.slot, block)
   account.refund(claim_cost(@store, block, claimant))
   @store.remove_record(record, edit account.first_claim)
 }
 
 // What a first claim adds to a component's charge. An owner is already paying for the block.
 inline fn claim_cost(blocks: Store, block: Chunk, claimant: Component) -> Int {
+  proved require blocks.is_sound() and blocks.ledger.has(block) and claimant.slot != ledger.nobody
+
   record_cost + if blocks.is_owner(block, claimant.slot) { 0 } else { Int(blocks.cost_of(block)) }
 }
 
@@ -178,13 +198,22 @@ inline fn claim_cost(blocks: Store, block: Chunk, claimant: Component) -> Int {
 // keeping the block alive.
 pub fn ClaimHeap.bytes(self, keeper: Component, target: Address, size: Int) -> edit [u8]
     fails Refusal {
+  @check_access(keeper, target, size)
+  @store.lend()[target.position..target.position + size]
+}
+
+inline fn ClaimHeap.check_access(self, keeper: Component, target: Address, size: Int)
+    fails Refusal {
+  claim if succeeds {
+    @store.is_in_payload(@store.ledger.block_at(target), target.position, size)
+  }
+
   if @accounts.get(keeper) is none { fail :no_such_component }
   block = @store.find(target) else fail :no_such_block
   if not @store.is_keeper(block, keeper.slot) { fail :not_keeper }
   if size < 0 { fail :negative_size }
   end = @store.start_of(block).position + @store.size_of(block)
   if size > end - target.position { fail :out_of_bounds }
-  @store.bytes(target.position, size)
 }
 
 // Copies bytes into a block that the component is keeping alive.
@@ -192,6 +221,7 @@ pub fn ClaimHeap.write(edit self, keeper: Component, target: Address, source: [u
   claim identical(@accounts, old @accounts)
   claim if fails { identical(self, old self) }
   claim never allocates
+  claim never panics
 
   @bytes(keeper, target, source.size).copy_from(source)
 }
@@ -204,6 +234,9 @@ pub fn ClaimHeap.block(self, target: Address) -> Block? { @describe(try @store.f
 pub fn ClaimHeap.blocks(self) -> List<Block> { @store.blocks().map(block => @describe(block)) }
 
 fn ClaimHeap.describe(self, block: Chunk) -> Block {
+  proved require @store.ledger.has(block)
+
+  proof keepers_have_accounts(self, block)
   var claimants =
     @store.claims_on(block).map(((slot, claims)) => Claimant { id: @accounts.id_in(slot), claims })
   claimants.sort_by(claimant => claimant.id)
@@ -235,4 +268,24 @@ pub fn ClaimHeap.free_bytes(self) -> Int { @store.free_bytes() }
 // Every component but the one that acted has the same quota and charge, and none has come or gone.
 spec fn others_are_untouched(before: ClaimHeap, after: ClaimHeap, actor: Component) -> Bool {
   every other: Component { other == actor or after.usage(other) == before.usage(other) }
+}
+
+spec fn books_balance(table: Accounts, blocks: Store) -> Bool {
+  every slot: u32 {
+    if table.in_slot(slot) is some(account) {
+      account.charge == blocks.ledger.charge(slot)
+        and account.first_block == blocks.first_block(slot)
+        and account.first_claim == blocks.first_claim(slot)
+    } else {
+      blocks.first_block(slot) == nil and blocks.first_claim(slot) == nil
+    }
+  }
+}
+
+proof fn keepers_have_accounts(heap: ClaimHeap, block: Chunk) {
+  claim every slot: u32 {
+    if heap.store.ledger.keeps(slot, block) { heap.accounts.in_slot(slot) is not none }
+  } by {
+    if heap.accounts.in_slot(slot) is none { store.empty_lists_hold_nothing(heap.store, slot) }
+  }
 }

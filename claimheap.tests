@@ -248,7 +248,7 @@ test "bytes that copy a freed block's header don't bring the block back" {
   forger = heap.add_component(1024)
   padding = heap.allocate(forger, 16)
   victim = heap.allocate(forger, 16)
-  header = copy heap.store.bytes(victim.position - 32, 32)
+  header = copy heap.store.lend()[victim.position - 32..victim.position]
   heap.free(forger, padding)
   heap.free(forger, victim)
   cover = heap.allocate(forger, 200)

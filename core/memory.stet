@@ -20,7 +20,7 @@ pub const header_size = 32
 // The offset of a word in a chunk's header.
 pub type Field = Int where 0 <= it < header_size and it % 4 == 0
 
-// `is_sound` can't be a claim on the type, since `lend` doesn't check its range. The claim on
+// `is_sound` can't be a claim on the type, since `lend` gives out every byte. The claim on
 // ClaimHeap includes it.
 pub type Memory {
   pub readonly bytes: List<u8>,
@@ -134,10 +134,8 @@ pub inline fn Memory.size_of_gap_before(self, chunk: Chunk) -> u32 {
   @bytes.load_le32(Int(chunk) - 4)
 }
 
-// Returns bytes to read or to change in place. The caller checks that they're in a payload.
-pub fn Memory.lend(self, position: Int, size: Int) -> edit [u8] {
-  @bytes[position..position + size]
-}
+// Returns all the bytes, to read or to change in place. The caller has to keep to a payload.
+pub fn Memory.lend(self) -> edit [u8] { @bytes }
 
 pub inline fn Memory.zero_payload(edit self, chunk: Chunk, size: u32) {
   proved require @is_sound() and @layout.is_used(chunk)
@@ -156,6 +154,45 @@ pub spec fn Memory.payload(self, chunk: Chunk) -> [u8] {
   end = chunk + @layout.size(chunk)
   is_there = @layout.is_used(chunk) and chunk + header_size <= end <= @bytes.size
   if is_there { @bytes[chunk + header_size..end] } else { [] }
+}
+
+pub spec fn Memory.is_in_payload(self, chunk: Chunk, position: Int, size: Int) -> Bool {
+  is_inside_payload(@layout, chunk, position, size) and chunk + @layout.size(chunk) <= @bytes.size
+}
+
+spec fn is_inside_payload(layout: Layout, chunk: Chunk, position: Int, size: Int) -> Bool {
+  opaque
+
+  claim result
+    == (layout.is_used(chunk)
+      and chunk + header_size <= position <= position + size <= chunk + layout.size(chunk))
+
+  layout.is_used(chunk)
+    and chunk + header_size <= position <= position + size <= chunk + layout.size(chunk)
+}
+
+// Whatever is written to a payload, the headers survive. No step can follow a write to a place that
+// was lent, so the prover has to find this by its `about`.
+pub proof fn payloads_are_harmless(
+  before: [u8],
+  after: [u8],
+  layout: Layout,
+  words: Words,
+  chunk: Chunk,
+  position: Int,
+  size: Int,
+) {
+  about agrees(before, layout, words),
+    agrees(after, layout, words),
+    is_inside_payload(layout, chunk, position, size)
+
+  require layout.is_sound()
+    and agrees(before, layout, words)
+    and is_inside_payload(layout, chunk, position, size)
+  require after.size == before.size
+    and every at in 0..after.size { position <= at < position + size or after[at] == before[at] }
+
+  claim agrees(after, layout, words)
 }
 
 pub spec fn Memory.has_payloads_of(self, before: Memory) -> Bool {

@@ -86,7 +86,7 @@ pub inline fn Region.zero_payload(edit self, chunk: Chunk, size: u32) {
   @memory.zero_payload(chunk, size)
 }
 
-pub fn Region.lend(self, position: Int, size: Int) -> edit [u8] { @memory.lend(position, size) }
+pub fn Region.lend(self) -> edit [u8] { @memory.lend() }
 
 pub inline fn Region.size_of(self, chunk: Chunk) -> u32 {
   proved require @is_sound() and @layout().has(chunk)

@@ -48,7 +48,7 @@ test "chunks never overlap, gaps merge, and a request fails only if no gap fits"
       expect (reserved is not none) == fits
       if reserved is some(chunk) {
         expect region.size_of(chunk) == size
-        region.lend(Int(chunk) + 4, size - 4).fill(0xff)
+        region.lend()[Int(chunk) + 4..Int(chunk) + size].fill(0xff)
         used.push(Span { start: chunk, size })
       }
     }

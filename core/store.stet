@@ -487,7 +487,7 @@ pub inline fn Store.start_of(self, block: Chunk) -> Address {
 
 pub inline fn Store.size_of(self, block: Chunk) -> Size {
   proved require @is_sound() and @ledger.has(block)
-  claim result == @ledger.entry(block).size
+  claim result == @ledger.entry(block).size and @is_in_payload(block, block + header_size, result)
 
   proof block_is_stored(self, block)
   @region.get(block, requested_size)
@@ -563,8 +563,8 @@ inline fn Store.claim_in(self, record: Chunk) -> (u32, u32) {
   (@region.get(record, holder), @count_of(record))
 }
 
-// The caller checks that the range is inside a block.
-pub fn Store.bytes(self, position: Int, size: Int) -> edit [u8] { @region.lend(position, size) }
+// Returns all of the region's bytes. The caller has to keep to those of a block.
+pub fn Store.lend(self) -> edit [u8] { @region.lend() }
 
 // The rest of this file is the vocabulary of the claims above.
 
@@ -574,6 +574,10 @@ pub spec fn Store.has_room_for(self, size: Int) -> Bool { @region.has_room_for(s
 
 // A block's bytes, with the padding after them.
 pub spec fn Store.payload(self, block: Chunk) -> [u8] { @region.memory.payload(block) }
+
+pub spec fn Store.is_in_payload(self, block: Chunk, position: Int, size: Int) -> Bool {
+  @ledger.has(block) and @region.memory.is_in_payload(block, position, size)
+}
 
 pub spec fn Store.first_block(self, slot: u32) -> Chunk { @block_lists.first(slot) }
 
