@@ -5,6 +5,7 @@
 
 pub module
 
+import cost
 import ./core/accounts { Accounts }
 import ./core/address
 import ./core/ledger { Ledger }
@@ -70,13 +71,17 @@ pub unique type ClaimHeap { accounts: Accounts, store: Store }
 // a large random number. A component that knew it could make a heap of its own with the same one,
 // and use that to forge this heap's addresses and handles.
 pub fn ClaimHeap.new(capacity: Capacity, secret: Int) -> ClaimHeap {
+  claim every component: Component { not result.has(component) }
+  claim every target: Address { not result.is_live(target) }
+
   ClaimHeap { accounts: Accounts.new(secret), store: Store.new(capacity, secret) }
 }
 
 // Adds a component that may be charged up to `quota` bytes. No memory is set aside for it.
 pub fn ClaimHeap.add_component(edit self, quota: Size) -> Component {
   claim (old self).usage(result) is none and @usage(result) == Usage { quota, charge: 0 }
-  claim others_are_untouched(old self, self, result)
+  claim others_are_untouched(old self, self, result) and blocks_are_intact(old self, self)
+  claim every target: Address { not @keeps(result, target) }
 
   component = @accounts.open(quota)
   proof store.empty_lists_hold_nothing(@store, component.slot)
@@ -86,25 +91,52 @@ pub fn ClaimHeap.add_component(edit self, quota: Size) -> Component {
 // Frees all of a component's blocks and releases all of its claims, in time proportional to their
 // number. Blocks that others keep alive stay as they are. Its handle is refused from then on.
 pub fn ClaimHeap.remove_component(edit self, component: Component) fails Refusal {
-  claim @usage(component) is none
-  claim others_are_untouched(old self, self, component)
+  claim succeeds == (old self).has(component) and not @has(component)
+
+  // What's left is just what the others keep.
+  claim every target: Address {
+    @is_live(target) == (old self).is_kept_by_another(component, target)
+  }
+
+  claim cost.steps() <= 67 * (old self).holdings(component)
+  claim others_are_untouched(old self, self, component) and blocks_are_intact(old self, self)
   claim if fails { identical(self, old self) }
   claim never allocates
   claim never panics
 
+  proof live_blocks_are_kept(self, component)
   account = @accounts.close(component) else fail :no_such_component
   @store.remove_holdings(component.slot, account.first_block, account.first_claim)
+  proof ledger.addresses_follow(old @store.ledger, @store.ledger, component.slot)
+  prove others_are_untouched(old self, self, component)
+  proof only_others_blocks_remain(old self, self, component)
 }
 
 // Makes a block of zeros that the component owns, and returns the address of its first byte.
 pub fn ClaimHeap.allocate(edit self, owner: Component, size: Int) -> Address fails Refusal {
   claim if (old self).usage(owner) is some(before) and size >= 0 {
-    cost = 32 + (size + 15) / 16 * 16
-    (fails :over_quota) == (before.charge + cost > before.quota)
-      and (fails or @usage(owner)?.charge == before.charge + cost)
+    price = 32 + (size + 15) / 16 * 16
+    (fails :over_quota) == (before.charge + price > before.quota)
+      and succeeds == (before.charge + price <= before.quota and (old @store).has_room_for(price))
+      and (fails or @usage(owner) == Usage { ..before, charge: before.charge + price })
+  } else {
+    fails
+  }
+
+  claim if succeeds {
+    not (old self).is_live(result)
+      and @owns(owner, result)
+      and @offset(result) == 0
+      and @contents(result) == repeated_byte(0, size)
+      and @claims(owner, result) == 0
+      and other_blocks_are_untouched(old self, self, @block_at(result))
   }
 
   claim others_are_untouched(old self, self, owner)
+  claim every target: Address {
+    not (old self).is_live(target) or @has_same_block(old self, target)
+  }
+
   claim if fails { identical(self, old self) }
   claim never allocates
   claim never panics
@@ -120,7 +152,17 @@ pub fn ClaimHeap.allocate(edit self, owner: Component, size: Int) -> Address fai
 
 // Lets go of a block as its owner, by any address in it. The block lives on if it has claims.
 pub fn ClaimHeap.free(edit self, owner: Component, target: Address) fails Refusal {
-  claim others_are_untouched(old self, self, owner)
+  spec before = old self
+  spec claims = before.claims(owner, target)
+  claim succeeds == before.owns(owner, target)
+  claim if succeeds {
+    not @owns(owner, target)
+      and @claims(owner, target) == claims
+      and @is_charged(before, owner, if claims > 0 { 0 } else { -before.price(target) })
+  }
+
+  claim other_blocks_are_untouched(before, self, before.block_at(target))
+  claim others_are_untouched(before, self, owner) and blocks_are_intact(before, self)
   claim if fails { identical(self, old self) }
   claim never allocates
   claim never panics
@@ -136,15 +178,26 @@ pub fn ClaimHeap.free(edit self, owner: Component, target: Address) fails Refusa
 // Keeps a block alive until the claim is released, from any address in it. The claimant is charged
 // for a record and for the whole block, but never twice for either.
 pub fn ClaimHeap.claim(edit self, claimant: Component, target: Address) fails Refusal {
-  // A newcomer to a block is refused for its quota exactly when the block and a record don't fit.
-  claim if (old self).usage(claimant) is some(before) and (old @store).find(target) is some(block) {
-    cost = (old @store).cost_of(block) + 32
-    (old @store).is_keeper(block, claimant.slot)
-      or ((fails :over_quota) == (before.charge + cost > before.quota)
-        and (fails or @usage(claimant)?.charge == before.charge + cost))
+  spec before = old self
+  spec claims = before.claims(claimant, target)
+  spec is_owner = before.owns(claimant, target)
+  spec extra = if claims > 0 { 0 } else if is_owner { 32 } else { 32 + before.price(target) }
+  claim if before.usage(claimant) is some(usage) and before.is_live(target) {
+    fits = usage.charge + extra <= usage.quota
+    has_room = if claims > 0 { claims < 0xffff_ffff } else { before.store.has_room_for(32) }
+    (fails :over_quota) == not fits and succeeds == (fits and has_room)
+  } else {
+    fails
   }
 
-  claim others_are_untouched(old self, self, claimant)
+  claim if succeeds {
+    @claims(claimant, target) == claims + 1
+      and @owns(claimant, target) == is_owner
+      and @is_charged(before, claimant, extra)
+  }
+
+  claim other_blocks_are_untouched(before, self, before.block_at(target))
+  claim others_are_untouched(before, self, claimant) and blocks_are_intact(before, self)
   claim if fails { identical(self, old self) }
   claim never allocates
   claim never panics
@@ -158,16 +211,28 @@ pub fn ClaimHeap.claim(edit self, claimant: Component, target: Address) fails Re
     return
   }
 
-  cost = claim_cost(@store, block, claimant)
-  if not account.can_afford(cost) { fail :over_quota }
+  price = claim_cost(@store, block, claimant)
+  if not account.can_afford(price) { fail :over_quota }
   if not @store.add_record(block, claimant.slot, edit account.first_claim) { fail :no_room }
-  account.pay(cost)
+  account.pay(price)
   proof ledger.totals_follow(old @store.ledger, @store.ledger, block)
 }
 
 // Undoes one of the component's claims on a block, by any address in it.
 pub fn ClaimHeap.release(edit self, claimant: Component, target: Address) fails Refusal {
-  claim others_are_untouched(old self, self, claimant)
+  spec before = old self
+  spec claims = before.claims(claimant, target)
+  spec is_owner = before.owns(claimant, target)
+  spec refund = if claims > 1 { 0 } else if is_owner { 32 } else { 32 + before.price(target) }
+  claim succeeds == (claims > 0)
+  claim if succeeds {
+    @claims(claimant, target) == claims - 1
+      and @owns(claimant, target) == is_owner
+      and @is_charged(before, claimant, -refund)
+  }
+
+  claim other_blocks_are_untouched(before, self, before.block_at(target))
+  claim others_are_untouched(before, self, claimant) and blocks_are_intact(before, self)
   claim if fails { identical(self, old self) }
   claim never allocates
   claim never panics
@@ -258,16 +323,120 @@ pub fn ClaimHeap.address_at(self, position: Int) -> Address? {
 
 // Returns none if the component has been removed, or belongs to another heap.
 pub fn ClaimHeap.usage(self, component: Component) -> Usage? {
+  claim (result is not none) == @has(component)
+  claim if result is some(usage) {
+    usage.charge == @store.ledger.charge(component.slot) <= usage.quota
+  }
+
   account = try @accounts.get(component)
   Usage { quota: account.quota, charge: account.charge }
 }
 
 // The bytes of the region that no block or record is using. They may be in several gaps.
-pub fn ClaimHeap.free_bytes(self) -> Int { @store.free_bytes() }
+pub fn ClaimHeap.free_bytes(self) -> Int {
+  claim result == @store.capacity() - @store.ledger.footprint()
 
-// Every component but the one that acted has the same quota and charge, and none has come or gone.
+  @store.free_bytes()
+}
+
+// A block lives until its owner and every claimant have let go, and no longer.
+pub proof fn a_block_lives_while_it_is_kept(heap: ClaimHeap, target: Address) {
+  claim heap.is_live(target) == any keeper: Component { heap.keeps(keeper, target) }
+
+  block = heap.block_at(target)
+  keepers_have_accounts(heap, block)
+  prove heap.store.ledger.has(block) == heap.store.ledger.is_kept(block)
+  prove every slot: u32 {
+    if heap.store.ledger.keeps(slot, block) { heap.keeps(heap.accounts.component_in(slot), target) }
+  }
+}
+
+// The rest of this file is the vocabulary of the claims above. The ledger is a plain model of who
+// holds what, and the claims on `block` and `bytes` show that it's what a caller really sees.
+
+spec fn ClaimHeap.has(self, component: Component) -> Bool { @accounts.has(component) }
+
+// Where the address's block is in the region, or nil if it's in no live block.
+spec fn ClaimHeap.block_at(self, target: Address) -> Chunk { @store.ledger.block_at(target) }
+
+spec fn ClaimHeap.is_live(self, target: Address) -> Bool { @block_at(target) != nil }
+
+spec fn ClaimHeap.owns(self, component: Component, target: Address) -> Bool {
+  @has(component) and @store.ledger.owns(component.slot, @block_at(target))
+}
+
+spec fn ClaimHeap.claims(self, component: Component, target: Address) -> Int {
+  if @has(component) { @store.ledger.claims(component.slot, @block_at(target)) } else { 0 }
+}
+
+spec fn ClaimHeap.keeps(self, component: Component, target: Address) -> Bool {
+  @owns(component, target) or @claims(component, target) > 0
+}
+
+spec fn ClaimHeap.is_kept_by_another(self, component: Component, target: Address) -> Bool {
+  any other: Component { other != component and @keeps(other, target) }
+}
+
+// The number of blocks that a component owns, plus the number that it has claims on.
+spec fn ClaimHeap.holdings(self, component: Component) -> Int {
+  if @has(component) { @store.ledger.holdings(component.slot) } else { 0 }
+}
+
+// What it costs to keep the address's block.
+spec fn ClaimHeap.price(self, target: Address) -> Int { @store.ledger.cost(@block_at(target)) }
+
+// All the bytes of the address's block.
+spec fn ClaimHeap.contents(self, target: Address) -> [u8] { @store.contents(@block_at(target)) }
+
+// How far into its block the address is.
+spec fn ClaimHeap.offset(self, target: Address) -> Int { target.position - 32 - @block_at(target) }
+
+spec fn ClaimHeap.is_charged(self, before: ClaimHeap, component: Component, extra: Int) -> Bool {
+  before.usage(component) is some(was)
+    and @usage(component) is some(now)
+    and now.quota == was.quota
+    and now.charge == was.charge + extra
+}
+
+spec fn ClaimHeap.has_same_block(self, before: ClaimHeap, target: Address) -> Bool {
+  @block_at(target) == before.block_at(target) and @contents(target) == before.contents(target)
+}
+
+spec fn holds_the_same(
+  before: ClaimHeap,
+  after: ClaimHeap,
+  component: Component,
+  target: Address,
+) -> Bool {
+  after.owns(component, target) == before.owns(component, target)
+    and after.claims(component, target) == before.claims(component, target)
+}
+
+// Every component but the one that acted has the same quota and charge, owns the same blocks and
+// has the same claims, and none has come or gone.
 spec fn others_are_untouched(before: ClaimHeap, after: ClaimHeap, actor: Component) -> Bool {
-  every other: Component { other == actor or after.usage(other) == before.usage(other) }
+  every other: Component {
+    other == actor
+      or (after.usage(other) == before.usage(other)
+        and every target: Address { holds_the_same(before, after, other, target) })
+  }
+}
+
+// Even the component that acted holds the same of every other block.
+spec fn other_blocks_are_untouched(before: ClaimHeap, after: ClaimHeap, changed: Chunk) -> Bool {
+  every target: Address {
+    if before.block_at(target) != changed and after.block_at(target) != changed {
+      after.is_live(target) == before.is_live(target)
+        and every component: Component { holds_the_same(before, after, component, target) }
+    }
+  }
+}
+
+// Each block that's still live has the same bytes, and no stale address has come back to life.
+spec fn blocks_are_intact(before: ClaimHeap, after: ClaimHeap) -> Bool {
+  every target: Address {
+    not after.is_live(target) or after.has_same_block(before, target)
+  }
 }
 
 spec fn books_balance(table: Accounts, blocks: Store) -> Bool {
@@ -288,4 +457,21 @@ proof fn keepers_have_accounts(heap: ClaimHeap, block: Chunk) {
   } by {
     if heap.accounts.in_slot(slot) is none { store.empty_lists_hold_nothing(heap.store, slot) }
   }
+}
+
+proof fn live_blocks_are_kept(heap: ClaimHeap, absent: Component) {
+  claim every target: Address {
+    heap.has(absent) or heap.is_live(target) == heap.is_kept_by_another(absent, target)
+  } by {
+    a_block_lives_while_it_is_kept(heap, target)
+  }
+}
+
+proof fn only_others_blocks_remain(before: ClaimHeap, after: ClaimHeap, removed: Component) {
+  require others_are_untouched(before, after, removed) and not after.has(removed)
+  claim every target: Address {
+    after.is_live(target) == before.is_kept_by_another(removed, target)
+  }
+
+  live_blocks_are_kept(after, removed)
 }

@@ -575,6 +575,10 @@ pub spec fn Store.has_room_for(self, size: Int) -> Bool { @region.has_room_for(s
 // A block's bytes, with the padding after them.
 pub spec fn Store.payload(self, block: Chunk) -> [u8] { @region.memory.payload(block) }
 
+pub spec fn Store.contents(self, block: Chunk) -> [u8] {
+  @payload(block)[..min(@ledger.entry(block).size, @payload(block).size)]
+}
+
 pub spec fn Store.is_in_payload(self, block: Chunk, position: Int, size: Int) -> Bool {
   @ledger.has(block) and @region.memory.is_in_payload(block, position, size)
 }
