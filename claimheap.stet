@@ -283,12 +283,32 @@ inline fn ClaimHeap.check_access(self, keeper: Component, target: Address, size:
 
 // Copies bytes into a block that the component is keeping alive.
 pub fn ClaimHeap.write(edit self, keeper: Component, target: Address, source: [u8]) fails Refusal {
-  claim identical(@accounts, old @accounts)
+  spec before = old self
+  spec offset = before.offset(target)
+  spec was = before.contents(target)
+  claim succeeds == before.may_reach(keeper, target, source.size)
+  claim if succeeds {
+    @contents(target) == was[..offset] + source + was[offset + source.size..]
+  }
+
+  // No other block's bytes change, and nobody's holdings or charge do.
+  claim every other: Address {
+    before.block_at(other) == before.block_at(target) or @has_same_block(before, other)
+  }
+
+  claim identical(@accounts, before.accounts) and identical(@store.ledger, before.store.ledger)
   claim if fails { identical(self, old self) }
   claim never allocates
   claim never panics
 
   @bytes(keeper, target, source.size).copy_from(source)
+  proof store.write_stays_inside(
+    before.store,
+    @store,
+    before.block_at(target),
+    target.position,
+    source,
+  )
 }
 
 // Says who keeps the block at an address alive, or returns none if there's no such block.
@@ -351,6 +371,15 @@ pub proof fn a_block_lives_while_it_is_kept(heap: ClaimHeap, target: Address) {
   }
 }
 
+// `bytes` gives a component just what it asked for of a block that it keeps, or else refuses.
+pub proof fn bytes_stay_inside(heap: ClaimHeap, keeper: Component, target: Address, size: Int) {
+  spec offset = heap.offset(target)
+  claim (heap.bytes(keeper, target, size) succeeds) == heap.may_reach(keeper, target, size)
+  claim if heap.may_reach(keeper, target, size) {
+    heap.bytes(keeper, target, size) == heap.contents(target)[offset..offset + size]
+  }
+}
+
 // The rest of this file is the vocabulary of the claims above. The ledger is a plain model of who
 // holds what, and the claims on `block` and `bytes` show that it's what a caller really sees.
 
@@ -390,6 +419,11 @@ spec fn ClaimHeap.contents(self, target: Address) -> [u8] { @store.contents(@blo
 
 // How far into its block the address is.
 spec fn ClaimHeap.offset(self, target: Address) -> Int { target.position - 32 - @block_at(target) }
+
+spec fn ClaimHeap.may_reach(self, keeper: Component, target: Address, size: Int) -> Bool {
+  @keeps(keeper, target)
+    and 0 <= @offset(target) <= @offset(target) + size <= @contents(target).size
+}
 
 spec fn ClaimHeap.is_charged(self, before: ClaimHeap, component: Component, extra: Int) -> Bool {
   before.usage(component) is some(was)

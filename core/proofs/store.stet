@@ -175,3 +175,28 @@ pub proof fn empty_lists_hold_nothing(store: Store, slot: u32) {
   prove every block: Chunk { store.ledger.claims(slot, block) == 0 }
   ledger.nothing_costs_nothing(store.ledger, slot)
 }
+
+pub proof fn write_stays_inside(
+  before: Store,
+  after: Store,
+  block: Chunk,
+  position: Int,
+  source: [u8],
+) {
+  spec offset = position - header_size - block
+  spec was = before.contents(block)
+  spec bytes = before.region.memory.bytes
+
+  require before.is_sound()
+    and before.is_in_payload(block, position, source.size)
+    and 0 <= offset <= offset + source.size <= was.size
+  require identical(after.ledger, before.ledger)
+    and identical(after.region.layout(), before.region.layout())
+  require position + source.size <= bytes.size
+    and after.region.memory.bytes == bytes[..position] + source + bytes[position + source.size..]
+
+  claim after.contents(block) == was[..offset] + source + was[offset + source.size..]
+  claim every other: Chunk {
+    other == block or after.payload(other) == before.payload(other)
+  }
+}
