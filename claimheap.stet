@@ -312,31 +312,66 @@ pub fn ClaimHeap.write(edit self, keeper: Component, target: Address, source: [u
 }
 
 // Says who keeps the block at an address alive, or returns none if there's no such block.
-pub fn ClaimHeap.block(self, target: Address) -> Block? { @describe(try @store.find(target)) }
+pub fn ClaimHeap.block(self, target: Address) -> Block? {
+  claim (result is not none) == @is_live(target)
+  claim if result is some(block) { @is_true_of(block, @block_at(target)) }
+  claim never panics
+
+  @describe(try @store.find(target))
+}
 
 // Says who keeps each block alive, in order of position. It's for the host, since it gives an
 // address for every block.
-pub fn ClaimHeap.blocks(self) -> List<Block> { @store.blocks().map(block => @describe(block)) }
+pub fn ClaimHeap.blocks(self) -> List<Block> {
+  claim every block in result {
+    @is_live(block.start) and @is_true_of(block, @block_at(block.start))
+  }
+
+  claim every target: Address {
+    not @is_live(target) or any block in result { @block_at(block.start) == @block_at(target) }
+  }
+
+  claim never panics
+
+  @store.blocks().map(block => @describe(block))
+}
+
+fn ClaimHeap.claimants(self, block: Chunk) -> List<Claimant> {
+  proved require @store.ledger.has(block)
+  claim @are_claimants(result, block)
+
+  proof keepers_have_accounts(self, block)
+  counts = @store.claims_on(block)
+  var claimants = counts.map(((slot, claims)) => Claimant { id: @accounts.id_in(slot), claims })
+  prove every index, count in counts { @is_claimant(claimants[index], count.0, block) }
+  prove @are_claimants(claimants, block)
+  claimants.sort_by(claimant => claimant.id)
+  claimants
+}
 
 fn ClaimHeap.describe(self, block: Chunk) -> Block {
   proved require @store.ledger.has(block)
+  claim @is_true_of(result, block)
 
   proof keepers_have_accounts(self, block)
-  var claimants =
-    @store.claims_on(block).map(((slot, claims)) => Claimant { id: @accounts.id_in(slot), claims })
-  claimants.sort_by(claimant => claimant.id)
-
   Block {
     start: @store.start_of(block),
     size: @store.size_of(block),
     owner: @store.owner_of(block).map(slot => @accounts.id_in(slot)),
-    claimants,
+    claimants: @claimants(block),
   }
 }
 
 // Turns a bare position, such as one that a device reports, into an address in whichever block is
 // there now. It's for the host, since a component could reach any block by guessing numbers.
 pub fn ClaimHeap.address_at(self, position: Int) -> Address? {
+  claim if result is some(found) { found.position == position and @is_live(found) }
+  claim every target: Address {
+    if target.position == position and @is_live(target) { result == target }
+  }
+
+  claim never panics
+
   start = @store.start_of(try @store.block_around(position))
   start.plus(position - start.position)
 }
@@ -423,6 +458,38 @@ spec fn ClaimHeap.offset(self, target: Address) -> Int { target.position - 32 - 
 spec fn ClaimHeap.may_reach(self, keeper: Component, target: Address, size: Int) -> Bool {
   @keeps(keeper, target)
     and 0 <= @offset(target) <= @offset(target) + size <= @contents(target).size
+}
+
+// The description has the block's start and size, and names all of its keepers and nobody else.
+spec fn ClaimHeap.is_true_of(self, description: Block, block: Chunk) -> Bool {
+  opaque
+
+  claim if result { @block_at(description.start) == block }
+
+  owner = @store.ledger.entry(block).owner
+  @block_at(description.start) == block
+    and @offset(description.start) == 0
+    and description.size == @store.ledger.entry(block).size
+    and description.owner
+      == (if owner == ledger.nobody { none } else { some(@accounts.component_in(owner).id) })
+    and @are_claimants(description.claimants, block)
+}
+
+spec fn ClaimHeap.are_claimants(self, claimants: [Claimant], block: Chunk) -> Bool {
+  (every claimant in claimants {
+    any slot: u32 { @is_claimant(claimant, slot, block) }
+  })
+    and every slot: u32 {
+      @store.ledger.claims(slot, block) == 0
+        or any claimant in claimants { @is_claimant(claimant, slot, block) }
+    }
+}
+
+spec fn ClaimHeap.is_claimant(self, claimant: Claimant, slot: u32, block: Chunk) -> Bool {
+  opaque
+
+  claimant.id == @accounts.component_in(slot).id
+    and claimant.claims == @store.ledger.claims(slot, block) > 0
 }
 
 spec fn ClaimHeap.is_charged(self, before: ClaimHeap, component: Component, extra: Int) -> Bool {

@@ -52,6 +52,12 @@ pub type Accounts {
   claim every slot in @slots {
     if slot is :open(id, _) { id <= @last_id }
   }
+  // An id names only one component.
+  claim every j in 0..@slots.size {
+    every i in 0..j {
+      if @slots[i] is :open(earlier, _) and @slots[j] is :open(later, _) { earlier != later }
+    }
+  }
 
 pub fn Accounts.new(heap_secret: Int) -> Accounts {
   claim every slot: u32 { result.in_slot(slot) is none }
