@@ -5,6 +5,8 @@
 
 pub module
 
+part proofs/claimheap
+
 import cost
 import ./core/accounts { Accounts }
 import ./core/address
@@ -73,6 +75,8 @@ pub unique type ClaimHeap { accounts: Accounts, store: Store }
 pub fn ClaimHeap.new(capacity: Capacity, secret: Int) -> ClaimHeap {
   claim every component: Component { not result.has(component) }
   claim every target: Address { not result.is_live(target) }
+  claim result.store.capacity() == capacity - capacity % 16
+  claim never panics
 
   ClaimHeap { accounts: Accounts.new(secret), store: Store.new(capacity, secret) }
 }
@@ -98,11 +102,11 @@ pub fn ClaimHeap.remove_component(edit self, component: Component) fails Refusal
     @is_live(target) == (old self).is_kept_by_another(component, target)
   }
 
-  claim cost.steps() <= 67 * (old self).holdings(component)
   claim others_are_untouched(old self, self, component) and blocks_are_intact(old self, self)
   claim if fails { identical(self, old self) }
   claim never allocates
   claim never panics
+  claim cost.steps() <= 67 * (old self).holdings(component)
 
   proof live_blocks_are_kept(self, component)
   account = @accounts.close(component) else fail :no_such_component
@@ -140,13 +144,15 @@ pub fn ClaimHeap.allocate(edit self, owner: Component, size: Int) -> Address fai
   claim if fails { identical(self, old self) }
   claim never allocates
   claim never panics
+  claim terminates
 
   edit account = @accounts.get(owner) else fail :no_such_component
   if size < 0 { fail :negative_size }
   if size > account.quota or not account.can_afford(block_cost(size)) { fail :over_quota }
   block = @store.add_block(owner.slot, edit account.first_block, size) else fail :no_room
   account.pay(block_cost(size))
-  proof ledger.totals_follow(old @store.ledger, @store.ledger, block)
+  proof ledger.adding(old @store.ledger, block, @store.ledger.entry(block))
+  proof books_follow(old self, @accounts, @store, owner)
   @store.start_of(block)
 }
 
@@ -166,6 +172,7 @@ pub fn ClaimHeap.free(edit self, owner: Component, target: Address) fails Refusa
   claim if fails { identical(self, old self) }
   claim never allocates
   claim never panics
+  claim terminates
 
   edit account = @accounts.get(owner) else fail :no_such_component
   block = @store.find(target) else fail :no_such_block
@@ -173,6 +180,8 @@ pub fn ClaimHeap.free(edit self, owner: Component, target: Address) fails Refusa
   proof ledger.disowning(@store.ledger, owner.slot, block)
   if @store.record_of(block, owner.slot) is none { account.refund(@store.cost_of(block)) }
   @store.disown(block, edit account.first_block)
+  proof books_follow(before, @accounts, @store, owner)
+  proof ledger.same_block_or_none(before.store.ledger, @store.ledger, target)
 }
 
 // Keeps a block alive until the claim is released, from any address in it. The claimant is charged
@@ -201,6 +210,7 @@ pub fn ClaimHeap.claim(edit self, claimant: Component, target: Address) fails Re
   claim if fails { identical(self, old self) }
   claim never allocates
   claim never panics
+  claim terminates
 
   edit account = @accounts.get(claimant) else fail :no_such_component
   block = @store.find(target) else fail :no_such_block
@@ -236,6 +246,7 @@ pub fn ClaimHeap.release(edit self, claimant: Component, target: Address) fails 
   claim if fails { identical(self, old self) }
   claim never allocates
   claim never panics
+  claim terminates
 
   edit account = @accounts.get(claimant) else fail :no_such_component
   block = @store.find(target) else fail :no_such_block
@@ -250,6 +261,8 @@ pub fn ClaimHeap.release(edit self, claimant: Component, target: Address) fails 
   proof ledger.unclaiming(@store.ledger, claimant.slot, block)
   account.refund(claim_cost(@store, block, claimant))
   @store.remove_record(record, edit account.first_claim)
+  proof books_follow(before, @accounts, @store, claimant)
+  proof ledger.same_block_or_none(before.store.ledger, @store.ledger, target)
 }
 
 // What a first claim adds to a component's charge. An owner is already paying for the block.
@@ -300,6 +313,7 @@ pub fn ClaimHeap.write(edit self, keeper: Component, target: Address, source: [u
   claim if fails { identical(self, old self) }
   claim never allocates
   claim never panics
+  claim terminates
 
   @bytes(keeper, target, source.size).copy_from(source)
   proof store.write_stays_inside(
@@ -382,6 +396,8 @@ pub fn ClaimHeap.usage(self, component: Component) -> Usage? {
   claim if result is some(usage) {
     usage.charge == @store.ledger.charge(component.slot) <= usage.quota
   }
+
+  claim never panics
 
   account = try @accounts.get(component)
   Usage { quota: account.quota, charge: account.charge }
@@ -543,36 +559,15 @@ spec fn blocks_are_intact(before: ClaimHeap, after: ClaimHeap) -> Bool {
 spec fn books_balance(table: Accounts, blocks: Store) -> Bool {
   every slot: u32 {
     if table.in_slot(slot) is some(account) {
-      account.charge == blocks.ledger.charge(slot)
-        and account.first_block == blocks.first_block(slot)
-        and account.first_claim == blocks.first_claim(slot)
+      is_account_of(account, blocks, slot)
     } else {
       blocks.first_block(slot) == nil and blocks.first_claim(slot) == nil
     }
   }
 }
 
-proof fn keepers_have_accounts(heap: ClaimHeap, block: Chunk) {
-  claim every slot: u32 {
-    if heap.store.ledger.keeps(slot, block) { heap.accounts.in_slot(slot) is not none }
-  } by {
-    if heap.accounts.in_slot(slot) is none { store.empty_lists_hold_nothing(heap.store, slot) }
-  }
-}
-
-proof fn live_blocks_are_kept(heap: ClaimHeap, absent: Component) {
-  claim every target: Address {
-    heap.has(absent) or heap.is_live(target) == heap.is_kept_by_another(absent, target)
-  } by {
-    a_block_lives_while_it_is_kept(heap, target)
-  }
-}
-
-proof fn only_others_blocks_remain(before: ClaimHeap, after: ClaimHeap, removed: Component) {
-  require others_are_untouched(before, after, removed) and not after.has(removed)
-  claim every target: Address {
-    after.is_live(target) == before.is_kept_by_another(removed, target)
-  }
-
-  live_blocks_are_kept(after, removed)
+spec fn is_account_of(account: accounts.Account, blocks: Store, slot: u32) -> Bool {
+  account.charge == blocks.ledger.charge(slot)
+    and account.first_block == blocks.first_block(slot)
+    and account.first_claim == blocks.first_claim(slot)
 }

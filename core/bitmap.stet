@@ -1,7 +1,5 @@
 // The tricks that are played on one word of a bitmap, each with what it means bit by bit.
 
-must not panic
-
 pub type Bit = Int where 0 <= it < 64
 
 pub spec fn is_set(word: u64, bit: Bit) -> Bool {

@@ -1,8 +1,6 @@
 // Finds where a block starts from any position inside it, in constant time. It's kept apart from
 // the region, so no bytes that a component writes can pass for the start of a block.
 
-must not panic
-
 import ./bitmap { Bit, highest_bit_to, is_set, with_bit, without_bit }
 import ./memory { Chunk, nil }
 import ./region { Capacity }

@@ -4,8 +4,6 @@
 //
 // `trees` describes every block's tree, and exists only in proofs.
 
-must not panic
-
 part proofs/claim_tree
 
 import cost

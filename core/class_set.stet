@@ -1,7 +1,5 @@
 // A set of size classes, as two levels of bitmaps, which finds the next one up without a search.
 
-must not panic
-
 import ./bitmap { is_set, lowest_bit, lowest_bit_from, with_bit, without_bit }
 import ./size_class { SizeClass, class_count }
 

@@ -3,8 +3,6 @@
 //
 //     tag | holder | previous holding | next holding
 
-must not panic
-
 import ./chains { Chains }
 import ./layout { Layout, Words }
 import ./memory { Chunk, Field, header_size, nil }

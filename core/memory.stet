@@ -2,8 +2,6 @@
 // whose proofs have to think about which bytes overlap. The others reason about `layout` and
 // `words`, which `is_sound` ties to the real bytes.
 
-must not panic
-
 import ./layout { Layout, Words }
 import ./size_class { granule }
 

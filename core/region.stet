@@ -8,8 +8,6 @@
 //
 // and the size at its end lets the chunk after it find its start. Two gaps are never adjacent.
 
-must not panic
-
 import ./chains { Chains }
 import ./class_set { ClassSet }
 import ./layout { Layout, Words }
@@ -166,9 +164,14 @@ inline fn Region.widen_up(edit self, _start: Chunk, end: Chunk) -> Chunk {
   claim @has_reserved_chunks_of(old self)
 
   next_tag = @memory.get(end, tag)
+  prove ((next_tag & is_gap) != 0) == @layout().gaps.has(end)
   if (next_tag & is_gap) == 0 { return end }
-  @remove_gap(end, size_in(next_tag))
-  end + size_in(next_tag)
+  size = size_in(next_tag)
+  prove size == @layout().size(end) and not @layout().gaps.has(end +% size)
+  @remove_gap(end, size)
+  prove is_tiled(@layout(), _start)
+  prove has_tags(@layout(), @words(), end +% size)
+  end + size
 }
 
 // Takes in the gap before the hole, and returns where the hole then starts.
@@ -179,7 +182,10 @@ inline fn Region.widen_down(edit self, start: Chunk, _end: Chunk) -> Chunk {
   claim @layout().gap_bytes() == (old self).layout().gap_bytes() - (start - result)
 
   size = @memory.size_of_gap_before(start)
+  prove @layout().gaps.has(start -% size) and not @layout().gap_before.has(start -% size)
   @remove_gap(start - size, size)
+  prove is_tiled(@layout(), start -% size)
+  prove has_tags(@layout(), @words(), _end)
   start - size
 }
 
@@ -293,6 +299,7 @@ inline fn Region.add_gap(edit self, gap: Chunk, size: u32) {
   class = class_of(size)
   next = @first_gaps[class]
   @memory.add_gap(gap, size)
+  prove (size | is_gap) == size + is_gap
   @memory.set(gap, tag, size | is_gap)
   proof chains.stay_linked(@gap_lists, (old self).words(), @words(), next_gap)
   proof chains.push_keeps_links(@gap_lists, @words(), next_gap, u32(class), gap)

@@ -7,8 +7,6 @@
 //
 //     tag | claimant | previous holding | next holding | block | count | left | right
 
-must not panic
-
 part proofs/store
 
 import cost
