@@ -68,6 +68,8 @@ pub unique type ClaimHeap { accounts: Accounts, store: Store }
   claim @store.is_sound()
   // Each component is charged for just what it holds, and one that's gone holds nothing.
   claim books_balance(@accounts, @store)
+  // Only `allocate` uses up a serial number, and nothing gives one back.
+  claim every pub method except [allocate, bytes] { @store.last_serial == old @store.last_serial }
 
 // Makes a heap whose blocks and claim records can add up to `capacity` bytes. The secret should be
 // a large random number. A component that knew it could make a heap of its own with the same one,
@@ -134,6 +136,13 @@ pub fn ClaimHeap.allocate(edit self, owner: Component, size: Int) -> Address fai
       and @contents(result) == repeated_byte(0, size)
       and @claims(owner, result) == 0
       and other_blocks_are_untouched(old self, self, @block_at(result))
+  }
+
+  // So no stale address leads to the new block, until the serial numbers wrap after 2^64 blocks.
+  claim if succeeds {
+    @store.ledger.entry(@block_at(result)).serial
+      == @store.last_serial
+      == old @store.last_serial +% 1
   }
 
   claim others_are_untouched(old self, self, owner)
