@@ -367,7 +367,6 @@ fn ClaimHeap.claimants(self, block: Chunk) -> List<Claimant> {
   counts = @store.claims_on(block)
   var claimants = counts.map(((slot, claims)) => Claimant { id: @accounts.id_in(slot), claims })
   prove every index, count in counts { @is_claimant(claimants[index], count.0, block) }
-  prove @are_claimants(claimants, block)
   claimants.sort_by(claimant => claimant.id)
   claimants
 }

@@ -46,14 +46,7 @@ pub inline fn BlockIndex.add(edit self, block: Chunk, size: u32) {
 
   @starts[block / page_size] = with_bit(@starts[block / page_size], bit_for(block))
   first = Int(block) / page_size + 1
-  for page in first..(Int(block) + size).ceil_div(page_size) {
-    invariant @overhangs.size == old @overhangs.size
-    invariant every each in 0..@overhangs.size {
-      @overhangs[each] == if first <= each < page { block } else { (old @overhangs)[each] }
-    }
-
-    @overhangs[page] = block
-  }
+  for page in first..(Int(block) + size).ceil_div(page_size) { @overhangs[page] = block }
 
   @sizes = proof_only(@sizes.with_entry(block, size))
 }

@@ -179,13 +179,4 @@ pub proof fn child_is_under(forest: Forest, parent: Chunk, child: Chunk) {
   require forest.key(child).block == forest.key(parent).block
   require forest.place_of(child) / 2 == forest.place_of(parent)
   claim forest.depth(child) == forest.depth(parent) + 1 and forest.is_under(child, parent)
-
-  prove forest.depth(child) > 0
-
-  a_place_has_one_depth(
-    forest.key(child).slot,
-    forest.depth(child) - 1,
-    forest.key(parent).slot,
-    forest.depth(parent),
-  )
 }

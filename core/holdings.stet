@@ -102,8 +102,6 @@ pub proof fn stay_listed(lists: Chains, before: Region, after: Region) {
 
   require lists.have_same_links(before.words(), after.words(), next_holding)
   claim are_listed(lists, after.layout(), after.words())
-
-  chains.stay_linked(lists, before.words(), after.words(), next_holding)
 }
 
 // A list's first chunk is on it, and it only has no first if it's empty.

@@ -197,19 +197,6 @@ pub proof fn totals_follow(before: Ledger, after: Ledger, changed: Chunk) {
   sum_differs_at(all_positions(), changed, block => before.cost(block), block => after.cost(block))
 }
 
-pub proof fn charge_covers(ledger: Ledger, slot: u32, block: Chunk) {
-  claim ledger.charge(slot) >= ledger.charge_for(slot, block)
-
-  totals_follow(ledger, ledger.disowned(block).without_claims(slot, block), block)
-}
-
-pub proof fn nothing_costs_nothing(ledger: Ledger, slot: u32) {
-  require every block: Chunk { not ledger.keeps(slot, block) }
-  claim ledger.charge(slot) == 0
-
-  sum_bounds(all_positions(), block => ledger.charge_for(slot, block), 0, 0)
-}
-
 pub proof fn empty_takes_no_room() {
   claim Ledger.empty().footprint() == 0
 

@@ -38,7 +38,6 @@ pub proof fn higher_classes_are_larger(wanted: u32) {
       and (class_number(gap) >= class_number(wanted) or gap < wanted)
   } by {
     a_higher_class_is_larger(gap, wanted)
-    a_higher_class_is_larger(wanted, gap)
   }
 }
 

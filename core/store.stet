@@ -185,7 +185,6 @@ inline fn Store.unlink_block(edit self, block: Chunk, edit first_block: Chunk) {
   claim first_block == @first_block(owner) and @first_claim(owner) == (old self).first_claim(owner)
   claim @spares_others(old self, owner)
 
-  prove @block_lists.list_of(block) == owner and @region.words().get(block, holder) == owner
   holdings.unlink(edit @region, edit @block_lists, edit first_block, block)
   proof survive_block_lists(old self, @region, nil)
 
@@ -426,7 +425,6 @@ pub inline fn Store.count_of(self, record: Chunk) -> u32 {
   proved require @is_sound() and @is_record(record)
   claim result == @ledger.claims(@key(record).slot, @key(record).block)
 
-  proof record_is_stored(self, record)
   @region.get(record, claim_count)
 }
 
@@ -467,7 +465,6 @@ pub inline fn Store.block_around(self, position: Int) -> Chunk? {
     if @ledger.spans(block, position) { result == block }
   }
 
-  prove every block: Chunk { @index.size(block) == @ledger.cost(block) }
   if position < header_size { return none }
 
   // An empty block's start is also the start of the next chunk, so look from a header earlier.
@@ -487,7 +484,6 @@ pub inline fn Store.size_of(self, block: Chunk) -> Size {
   proved require @is_sound() and @ledger.has(block)
   claim result == @ledger.entry(block).size and @is_in_payload(block, block + header_size, result)
 
-  proof block_is_stored(self, block)
   @region.get(block, requested_size)
 }
 
@@ -495,7 +491,6 @@ pub inline fn Store.cost_of(self, block: Chunk) -> u32 {
   proved require @is_sound() and @ledger.has(block)
   claim result == @ledger.cost(block)
 
-  proof block_is_stored(self, block)
   @region.size_of(block)
 }
 
@@ -503,7 +498,6 @@ pub inline fn Store.is_owner(self, block: Chunk, slot: u32) -> Bool {
   proved require @is_sound() and @ledger.has(block) and slot != nobody
   claim result == @ledger.owns(slot, block)
 
-  proof block_is_stored(self, block)
   @region.get(block, holder) == slot
 }
 
@@ -518,7 +512,6 @@ inline fn Store.serial_of(self, block: Chunk) -> u64 {
   proved require @is_sound() and @ledger.has(block)
   claim result == @ledger.entry(block).serial
 
-  proof block_is_stored(self, block)
   @region.get_wide(block, serial_number)
 }
 
@@ -527,7 +520,6 @@ pub fn Store.blocks(self) -> List<Chunk> {
   claim every block in result { @ledger.has(block) }
   claim every block: Chunk { not @ledger.has(block) or result.has(block) }
 
-  prove every block: Chunk { @index.size(block) == @ledger.cost(block) }
   @index.blocks()
 }
 
@@ -535,7 +527,6 @@ pub fn Store.owner_of(self, block: Chunk) -> u32? {
   proved require @is_sound() and @ledger.has(block)
   claim result != nobody and (result else nobody) == @ledger.entry(block).owner
 
-  proof block_is_stored(self, block)
   slot = @region.get(block, holder)
   if slot == nobody { none } else { slot }
 }

@@ -67,7 +67,6 @@ proof fn survive_block_lists(store: Store, after: Region, added: Chunk) {
   claim claim_tree.are_in(store.trees, after)
 
   holdings.stay_listed(store.record_lists, store.region, after)
-  claim_tree.stay_in(store.trees, store.region, after)
 }
 
 proof fn survive_record_lists(store: Store, after: Region, added: Chunk) {
@@ -157,10 +156,6 @@ proof fn firsts_are_held(store: Store, slot: u32) {
     or (store.is_record(record)
       and store.key(record).slot == slot
       and store.ledger.claims(slot, store.key(record).block) > 0)
-
-  holdings.first_tells_if_empty(store.block_lists, store.region, slot)
-  holdings.first_tells_if_empty(store.record_lists, store.region, slot)
-  if record != nil { record_is_stored(store, record) }
 }
 
 pub proof fn empty_lists_hold_nothing(store: Store, slot: u32) {
@@ -168,12 +163,12 @@ pub proof fn empty_lists_hold_nothing(store: Store, slot: u32) {
   claim store.ledger.charge(slot) == 0
     and every block: Chunk { not store.ledger.keeps(slot, block) }
 
+  // Each of its holdings would be on one of the two lists.
   holdings.first_tells_if_empty(store.block_lists, store.region, slot)
   holdings.first_tells_if_empty(store.record_lists, store.region, slot)
   prove every block: Chunk { not store.ledger.owns(slot, block) }
   prove every block: Chunk { store.trees.record_of(block, slot) == nil }
   prove every block: Chunk { store.ledger.claims(slot, block) == 0 }
-  ledger.nothing_costs_nothing(store.ledger, slot)
 }
 
 pub proof fn write_stays_inside(
