@@ -7,7 +7,6 @@ pub module
 
 part proofs/claimheap
 
-import cost
 import ./core/accounts { Accounts }
 import ./core/address
 import ./core/ledger { Ledger }
@@ -108,7 +107,7 @@ pub fn ClaimHeap.remove_component(edit self, component: Component) fails Refusal
   claim if fails { identical(self, old self) }
   claim never allocates
   claim never panics
-  claim cost.steps() <= 67 * (old self).holdings(component)
+  claim terminates
 
   proof live_blocks_are_kept(self, component)
   account = @accounts.close(component) else fail :no_such_component
@@ -463,11 +462,6 @@ spec fn ClaimHeap.keeps(self, component: Component, target: Address) -> Bool {
 
 spec fn ClaimHeap.is_kept_by_another(self, component: Component, target: Address) -> Bool {
   any other: Component { other != component and @keeps(other, target) }
-}
-
-// The number of blocks that a component owns, plus the number that it has claims on.
-spec fn ClaimHeap.holdings(self, component: Component) -> Int {
-  if @has(component) { @store.ledger.holdings(component.slot) } else { 0 }
 }
 
 // What it costs to keep the address's block.

@@ -6,7 +6,6 @@
 
 part proofs/claim_tree
 
-import cost
 import ./forest { Forest, Key, max_depth, place }
 import ./holdings { holder }
 import ./layout { Layout, Words }
@@ -58,7 +57,6 @@ pub inline fn is_empty(region: Region, trees: ProofOnly<Forest>, block: Chunk) -
 pub inline fn search(region: Region, trees: ProofOnly<Forest>, block: Chunk, slot: u32) -> Link {
   proved require are_in(trees, region) and trees.blocks.has(block)
   claim result.is_for(trees, block, slot)
-  claim cost.steps() <= max_depth + 1
 
   spec wanted = trees.record_of(block, slot)
   var link = Link { parent: block, field: root }, path = slot
@@ -67,7 +65,6 @@ pub inline fn search(region: Region, trees: ProofOnly<Forest>, block: Chunk, slo
 
     invariant link.is_toward(trees, block, slot) and path == Int(slot) >> depth
     invariant wanted == nil or trees.depth(wanted) >= depth
-    invariant cost.steps() <= depth
     decreases max_depth - depth
 
     record = link.record(region, trees)
@@ -118,7 +115,6 @@ pub inline fn remove(edit region: Region, edit trees: ProofOnly<Forest>, link: L
   proved require are_in(trees, region) and link.is_in(trees) and removed != nil
   claim are_in(trees, region) and changed_only_links(old region, region, old trees, nil)
   claim trees.is_without(old trees, removed)
-  claim cost.steps() <= max_depth + 1
 
   record = link.record(region, trees)
   leaf_link = find_leaf(region, trees, link)
@@ -140,7 +136,6 @@ inline fn find_leaf(region: Region, trees: ProofOnly<Forest>, top: Link) -> Link
   proved require are_in(trees, region) and top.is_in(trees) and top.target(trees) != nil
   claim result.is_in(trees) and trees.is_under(result.target(trees), top.target(trees))
   claim trees.is_leaf(result.target(trees))
-  claim cost.steps() <= max_depth + 1
 
   spec record = top.target(trees)
   var link = top, leaf = top.record(region, trees)

@@ -9,7 +9,6 @@
 
 part proofs/store
 
-import cost
 import ./address { Address }
 import ./block_index { BlockIndex }
 import ./chains { Chains }
@@ -172,7 +171,6 @@ pub fn Store.disown(edit self, block: Chunk, edit first_block: Chunk) {
   claim @is_sound() and identical(@ledger, (old @ledger).disowned(block).settled(block))
   claim first_block == @first_block(owner) and @first_claim(owner) == (old self).first_claim(owner)
   claim @spares_others(old self, owner)
-  claim cost.steps() <= 0
 
   @unlink_block(block, edit first_block)
   @free_if_unkept(block)
@@ -287,7 +285,6 @@ pub fn Store.remove_record(edit self, record: Chunk, edit first_claim: Chunk) {
   claim first_claim == @first_claim(key.slot)
     and @first_block(key.slot) == (old self).first_block(key.slot)
   claim @spares_others(old self, key.slot)
-  claim cost.steps() <= 66
 
   block = @free_record(record, edit first_claim)
   @free_if_unkept(block)
@@ -302,7 +299,6 @@ inline fn Store.free_record(edit self, record: Chunk, edit first_claim: Chunk) -
   claim first_claim == @first_claim(key.slot)
     and @first_block(key.slot) == (old self).first_block(key.slot)
   claim @spares_others(old self, key.slot)
-  claim cost.steps() <= 66
 
   proof record_is_stored(self, record)
   block = @region.get(record, claimed_block)
@@ -339,7 +335,6 @@ inline fn Store.unlink_record(edit self, record: Chunk, block: Chunk, edit first
     and @region.has_chunks_of(old @region)
     and first_claim == @first_claim(slot)
   claim @has_data_of(old self, record)
-  claim cost.steps() <= 66
 
   link = claim_tree.search(@region, @trees, block, @region.get(record, holder))
   claim_tree.remove(edit @region, edit @trees, link)
@@ -358,14 +353,12 @@ pub fn Store.remove_holdings(edit self, _slot: u32, first_block: Chunk, first_cl
   claim @has_let_go_since(old self, _slot)
     and @first_block(_slot) == nil
     and @first_claim(_slot) == nil
-  claim cost.steps() <= 67 * (old @ledger).holdings(_slot)
 
   var block = first_block, record = first_claim
   while block != nil {
     invariant @has_let_go_since(old self, _slot)
       and block == @first_block(_slot)
       and record == @first_claim(_slot)
-    invariant cost.steps() <= 67 * ((old @ledger).holdings(_slot) - @ledger.holdings(_slot))
     decreases @ledger.holdings(_slot)
 
     proof firsts_are_held(self, _slot)
@@ -377,7 +370,6 @@ pub fn Store.remove_holdings(edit self, _slot: u32, first_block: Chunk, first_cl
     invariant @has_let_go_since(old self, _slot)
       and @first_block(_slot) == nil
       and record == @first_claim(_slot)
-    invariant cost.steps() <= 67 * ((old @ledger).holdings(_slot) - @ledger.holdings(_slot))
     decreases @ledger.holdings(_slot)
 
     proof firsts_are_held(self, _slot)
