@@ -30,4 +30,5 @@
   byte finds nothing.
 - A capacity is rounded down to a multiple of 16.
 - If a request is both over its quota and too large for any gap, it's refused as `:over_quota`.
+- A heap can have up to 4,294,967,295 components at once. Adding one more panics.
 - Component ids count up from 1, and a heap never reuses one.

@@ -67,17 +67,26 @@ These are from bench/main.stet (`stet build bench/main.stet -o tmp/bench && tmp/
 With 100,000 other claimants on a block, a claim and a release take 190 ns.
 
 ## What's proved
-These hold for every call that returns or is refused.
-- No call for one component changes another's charge or quota, or removes it. Nor does adding a component.
-- Nobody is charged past their quota.
-- An allocation is refused for its quota exactly when the block's cost doesn't fit, and if it succeeds it's charged just that.
-- A claim by a component that isn't already keeping the block is refused for its quota exactly when the block and a record don't fit, and if it succeeds it's charged just that. Finding the block, its cost and its keepers is only tested.
-- A refused `allocate`, `free`, `claim`, `release`, `write` or `remove_component` changes nothing. The compiler also checks that these six take no memory from the system.
+These hold in every state that a heap can reach, whatever the components pass in or write. The proofs go down to the bytes of the region, and cover the allocator, the index and the claim records.
+
+- **Lifetimes.** A block is live exactly while its owner or a claimant keeps it. A new block is all zeros. After that, only a write to that block changes its bytes.
+- **Nobody can harm another's holdings.** No call for one component, even its removal, changes which blocks another owns, how many claims it has on each, its charge or its quota. Nor does adding a component.
+- **Charges.** A component's charge is always the cost of the blocks that it keeps, plus a record for each block that it has claims on, and is never past its quota.
+- **What each call does.** `free` succeeds exactly for the owner, and `release` exactly for a claimant. `claim` adds one claim and `release` takes one away. Each changes the caller's charge as described under Charges, for an owner's claim on its own block and for a repeated claim too, and leaves every other block alone.
+- **Refusals.** An allocation or a claim is refused for its quota exactly when it doesn't fit. A valid one is otherwise refused only if no gap is large enough, or at the limit on repeated claims. A refused `allocate`, `free`, `claim`, `release`, `write` or `remove_component` changes nothing. These six always end, and the compiler checks that they take no memory from the system.
+- **Removal.** Afterward the component holds nothing, and the live blocks are just those that others keep. No memory leaks: `free_bytes` is always the capacity less the live blocks and their records.
+- **Bytes.** `bytes` and `write` succeed exactly when the caller keeps the block and the range is inside it. `bytes` gives just that range, and `write` changes just that range. Nothing that's stored through `bytes` can damage the heap's records.
+- **Addresses.** An address anywhere in a live block finds it. No call but `allocate` makes an address find a block that it didn't find before. Each new block takes the next 64-bit serial number, so that can't happen to a stale address until 2^64 more blocks have been made.
+- **Who keeps a block.** `block` and `blocks` name the owner and every claimant, with its number of claims, and nobody else. `blocks` has every live block.
+- **No panics.** No call panics, apart from `add_component`. Indexes and sums are still checked at run time, but those checks are proved never to fail.
+
+The proofs stop at the host. They take it that it passes the right `Component` and keeps the secret, and that the system has memory for `ClaimHeap.new`, `block` and `blocks`.
+
+The claims are in claimheap.stet and proved.stet. They're worded in terms of core/ledger.stet, a plain model of who holds what, which exists only in proofs. A program that imports the package proves part of it again, which adds about a minute to its first `stet prove` or release. After a change, run slow/importer.sh to check that one still can.
 
 ## What's only tested
-- Against a plain model, on random steps: that a block and its bytes last just as long as someone keeps it, that nobody can cancel another's claim, that refunds are right, that stale addresses find nothing, and that `block` and `blocks` name the right keepers.
-- That chunks never overlap, and `:no_room` means that no gap fits.
-- That forged headers and another heap's handles are refused.
-- That removing a component is about as quick among two million other holdings as alone (test/removal_time.stet), and that the largest region works (slow/largest_region.stet, which is run by hand).
-
-That no call panics is tested and not proved. Indexes and sums in the region are checked at run time.
+- That removal takes time proportional to a component's own holdings. test/removal_time.stet compares 100 holdings with 20,000, of each kind, and an empty heap with one that has two million others. The rest of what Speed says is measured or tested too.
+- Which `Refusal` a call fails with, apart from `:over_quota`, and that `block` and `blocks` are in order and list nothing twice. tests/model.tests checks these against a separate model on random steps, along with most of what's proved.
+- That another heap's handles and addresses are refused, and that a removed component's handle is still refused after its slot has been reused.
+- That `add_component` doesn't panic. It does so on purpose at the limit of 4,294,967,295 components at once, which no test reaches.
+- Claims that race with their owner's removal (tests/tasks.tests), and the built code on the largest region (slow/largest_region.stet, which is run by hand).

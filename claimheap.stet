@@ -54,6 +54,7 @@ Refusal is Shown {
 // and a header of 32 bytes.
 pub fn block_cost(size: Size) -> Int {
   claim size + 32 <= result < size + 48 and result % 16 == 0
+  claim never panics
 
   store.block_cost(size)
 }
@@ -413,6 +414,7 @@ pub fn ClaimHeap.usage(self, component: Component) -> Usage? {
 // The bytes of the region that no block or record is using. They may be in several gaps.
 pub fn ClaimHeap.free_bytes(self) -> Int {
   claim result == @store.capacity() - @store.ledger.footprint()
+  claim never panics
 
   @store.free_bytes()
 }

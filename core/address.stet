@@ -7,6 +7,8 @@ Address is Equal
 // Moves an address by some bytes, in either direction. It finds nothing while it's outside its
 // block. It wraps as a pointer does, since the offset may come from a hostile component.
 pub fn Address.plus(self, offset: Int) -> Address {
+  claim never panics
+
   Address { position: @position +% offset, serial: @serial }
 }
 
