@@ -162,7 +162,7 @@ pub fn ClaimHeap.allocate(edit self, owner: Component, size: Int) -> Address fai
   account.pay(block_cost(size))
   proof ledger.adding(old @store.ledger, block, @store.ledger.entry(block))
   proof books_follow(old self, @accounts, @store, owner)
-  @store.start_of(block)
+  @store.start_of_newest(block)
 }
 
 // Lets go of a block as its owner, by any address in it. The block lives on if it has claims.

@@ -73,8 +73,9 @@ pub inline fn BlockIndex.candidate(self, position: Int) -> Chunk? {
 
   if not 0 <= position < @starts.size * page_size { return none }
   page = position / page_size
-  if highest_bit_to(@starts[page], position / granule % 64) is some(bit) {
-    return u32(page * page_size + bit * granule)
+  own_bit = position / granule % 64
+  if highest_bit_to(@starts[page], own_bit) is some(bit) {
+    return u32((position / granule - (own_bit - bit)) * granule)
   }
 
   block = @overhangs[page]

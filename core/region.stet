@@ -155,17 +155,22 @@ inline fn Region.open_chunk(edit self, chunk: Chunk) {
   @memory.remove_used(chunk)
 }
 
-// Takes in any gap that follows the hole, and returns where the hole then ends.
+// Takes in any gap that follows the hole, and returns where the hole then ends. The chunk after a
+// gap is already flagged, so this saves a cache miss by not touching it.
 inline fn Region.widen_up(edit self, _start: Chunk, end: Chunk) -> Chunk {
   proved require @has_hole(_start, end) and _start < end
-  claim @has_hole(_start, result) and result >= end and not @layout().gaps.has(result)
+  claim @has_hole(_start, result) and result >= end and @is_flagged(result)
   claim @layout().gap_before.has(_start) == (old self).layout().gap_before.has(_start)
   claim @layout().gap_bytes() == (old self).layout().gap_bytes() - (result - end)
   claim @has_reserved_chunks_of(old self)
 
   next_tag = @memory.get(end, tag)
   prove ((next_tag & is_gap) != 0) == @layout().gaps.has(end)
-  if (next_tag & is_gap) == 0 { return end }
+  if (next_tag & is_gap) == 0 {
+    @set_follows_gap(end, true)
+    return end
+  }
+
   size = size_in(next_tag)
   prove size == @layout().size(end) and not @layout().gaps.has(end +% size)
   @remove_gap(end, size)
@@ -177,7 +182,7 @@ inline fn Region.widen_up(edit self, _start: Chunk, end: Chunk) -> Chunk {
 // Takes in the gap before the hole, and returns where the hole then starts.
 inline fn Region.widen_down(edit self, start: Chunk, _end: Chunk) -> Chunk {
   proved require @has_hole(start, _end) and start < _end
-  proved require @layout().gap_before.has(start) and not @layout().gaps.has(_end)
+  proved require @layout().gap_before.has(start) and @is_flagged(_end)
   claim @has_lone_hole(result, _end) and result < start and @has_reserved_chunks_of(old self)
   claim @layout().gap_bytes() == (old self).layout().gap_bytes() - (start - result)
 
@@ -211,8 +216,6 @@ inline fn Region.close_with_gap(edit self, start: Chunk, end: Chunk) {
   claim @is_whole() and @has_reserved_chunks_of(old self)
   claim @layout().gap_bytes() == (old self).layout().gap_bytes() + end - start
 
-  @set_follows_gap(end, true)
-  prove has_tags(@layout(), @words(), end)
   @add_gap(start, end - start)
   prove is_tiled(@layout(), nil)
   prove has_tags(@layout(), @words(), nil)
@@ -374,8 +377,8 @@ spec fn Region.is_whole(self) -> Bool {
   @lists_its_gaps() and is_tiled(@layout(), nil) and has_tags(@layout(), @words(), nil)
 }
 
-// It's whole, but that nothing lies between `start` and `end`. The chunk at `end` doesn't know yet
-// whether it follows a gap.
+// It's whole, but that nothing lies between `start` and `end`. The chunk at `end` may be wrong
+// about whether it follows a gap.
 spec fn Region.has_hole(self, start: Chunk, end: Chunk) -> Bool {
   @lists_its_gaps()
     and nil < start <= end <= @layout().end
@@ -386,9 +389,14 @@ spec fn Region.has_hole(self, start: Chunk, end: Chunk) -> Bool {
     and has_tags(@layout(), @words(), end)
 }
 
-// The hole has no gap on either side.
+// The hole has no gap on either side, and is ready to become one.
 spec fn Region.has_lone_hole(self, start: Chunk, end: Chunk) -> Bool {
-  @has_hole(start, end) and not @layout().gap_before.has(start) and not @layout().gaps.has(end)
+  @has_hole(start, end) and not @layout().gap_before.has(start) and @is_flagged(end)
+}
+
+// The chunk is in use, and its tag says that it follows a gap.
+spec fn Region.is_flagged(self, chunk: Chunk) -> Bool {
+  not @layout().gaps.has(chunk) and @words().get(chunk, tag) == @reserved(chunk) + follows_gap
 }
 
 // Each chunk is followed by another or by the hole, up to the spare one at the end, and no gap

@@ -158,10 +158,10 @@ inline fn write_block(edit region: Region, block: Chunk, size: u32, serial: u64)
   claim region.words().get_wide(block, serial_number) == serial
   claim region.memory.payload(block) == repeated_byte(0, cost_of_size(size) - header_size)
 
-  region.zero_payload(block, u32(block_cost(size)))
   region.set(block, requested_size, size)
   region.set(block, serial_number, u32.wrap(serial))
   region.set(block, serial_number + 4, u32(serial >> 32))
+  region.zero_payload(block, u32(block_cost(size)))
 }
 
 // Ends the owner's hold on a block.
@@ -470,6 +470,15 @@ pub inline fn Store.start_of(self, block: Chunk) -> Address {
   claim result.position == block + header_size and @ledger.leads_to(result, block)
 
   address.at(Int(block) + header_size, @serial_of(block))
+}
+
+// The same, for the block that was just added. Reading its serial number back from the header would
+// have to wait for the writes.
+pub inline fn Store.start_of_newest(self, block: Chunk) -> Address {
+  proved require @ledger.has(block) and @ledger.entry(block).serial == @last_serial
+  claim result.position == block + header_size and @ledger.leads_to(result, block)
+
+  address.at(Int(block) + header_size, @last_serial)
 }
 
 pub inline fn Store.size_of(self, block: Chunk) -> Size {
