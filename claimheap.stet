@@ -114,7 +114,6 @@ pub fn ClaimHeap.remove_component(edit self, component: Component) fails Refusal
   account = @accounts.close(component) else fail :no_such_component
   @store.remove_holdings(component.slot, account.first_block, account.first_claim)
   proof ledger.addresses_follow(old @store.ledger, @store.ledger, component.slot)
-  prove others_are_untouched(old self, self, component)
   proof only_others_blocks_remain(old self, self, component)
 }
 

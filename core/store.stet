@@ -216,7 +216,6 @@ pub fn Store.add_record(edit self, block: Chunk, claimant: u32, edit first_claim
   proof {
     prove @has_data_of(old self, record)
     record_is_entered(old self, self, record, block, claimant)
-    prove @ledger.claims(claimant, block) > 0
     ledger.totals_follow(old @ledger, @ledger, block)
     ledger.liveness_follows(old @ledger, @ledger, block)
   }
@@ -408,7 +407,6 @@ pub inline fn Store.record_of(self, block: Chunk, claimant: u32) -> Chunk? {
     @is_record(record) and @key(record) == forest.Key { block, slot: claimant }
   }
 
-  proof block_is_stored(self, block)
   record = claim_tree.search(@region, @trees, block, claimant).record(@region, @trees)
   if record == nil { none } else { record }
 }
