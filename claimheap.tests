@@ -269,3 +269,28 @@ test "handles and addresses from a heap with another secret are refused" {
   expect heap.claim(heap.add_component(1024), forged_block) fails :no_such_block
   expect heap.free(victim, block) succeeds
 }
+
+test "an address from a heap with the next secret doesn't reach a stranger's block" {
+  var heap = ClaimHeap.new(1024, secret: 7), neighbor = ClaimHeap.new(1024, secret: 8)
+  foreign = neighbor.allocate(neighbor.add_component(1024), 16)
+  victim = heap.add_component(1024)
+  heap.free(victim, heap.allocate(victim, 16))
+  expect heap.allocate(victim, 16).position == foreign.position
+  expect heap.claim(heap.add_component(1024), foreign) fails :no_such_block
+}
+
+// If they did, a thousand addresses and a thousand guesses would search a million secrets.
+test "a component's own addresses don't tell it when a guess at the secret is close" {
+  var heap = ClaimHeap.new(32, secret: 654_321), seen = Set<Address>()
+  spy = heap.add_component(32)
+  for _ in 0..1000 {
+    own = heap.allocate(spy, 0)
+    heap.free(spy, own)
+    seen.add(own)
+  }
+
+  for guess in 0..1_000_000 by 1000 {
+    var imitation = ClaimHeap.new(32, secret: guess)
+    expect not seen.has(imitation.allocate(imitation.add_component(32), 0))
+  }
+}
