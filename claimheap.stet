@@ -70,6 +70,7 @@ pub unique type ClaimHeap { accounts: Accounts, store: Store }
   claim books_balance(@accounts, @store)
   // Only `allocate` uses up a serial number, and nothing gives one back.
   claim every pub method except [allocate, bytes] { @store.last_serial == old @store.last_serial }
+  claim every pub method except [bytes] { @secret() == (old self).secret() }
 
 // Makes a heap whose blocks and claim records can add up to `capacity` bytes. The secret should be
 // a large random number. A component that knew it could make a heap of its own with the same one,
@@ -77,7 +78,7 @@ pub unique type ClaimHeap { accounts: Accounts, store: Store }
 pub fn ClaimHeap.new(capacity: Capacity, secret: Int) -> ClaimHeap {
   claim every component: Component { not result.has(component) }
   claim every target: Address { not result.is_live(target) }
-  claim result.store.capacity() == capacity - capacity % 16
+  claim result.store.capacity() == capacity - capacity % 16 and result.secret() == secret
   claim never panics
 
   ClaimHeap { accounts: Accounts.new(secret), store: Store.new(capacity, secret) }
@@ -439,8 +440,18 @@ pub proof fn bytes_stay_inside(heap: ClaimHeap, keeper: Component, target: Addre
   }
 }
 
+// No address or handle works in two heaps unless their secrets are the same. So a forger has to
+// guess the secret exactly, and learns nothing from a guess that's close.
+pub proof fn heaps_share_nothing(a: ClaimHeap, b: ClaimHeap) {
+  require a.secret() != b.secret()
+  claim every target: Address { not (a.is_live(target) and b.is_live(target)) }
+  claim every component: Component { not (a.has(component) and b.has(component)) }
+}
+
 // The rest of this file is the vocabulary of the claims above. The ledger is a plain model of who
 // holds what, and the claims on `block` and `bytes` show that it's what a caller really sees.
+
+spec fn ClaimHeap.secret(self) -> Int { @accounts.secret() }
 
 spec fn ClaimHeap.has(self, component: Component) -> Bool { @accounts.has(component) }
 

@@ -118,6 +118,8 @@ pub fn Accounts.id_in(self, slot: u32) -> Int {
   id
 }
 
+pub spec fn Accounts.secret(self) -> Int { @heap_secret }
+
 pub spec fn Accounts.in_slot(self, slot: u32) -> Account? {
   if @slots.get(slot) is some(:open(_, account)) { account } else { none }
 }
