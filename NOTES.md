@@ -21,6 +21,7 @@
 6. Removing a component gives up all that it held, in time proportional to its own holdings.
 7. Nothing that a component passes in or writes can crash the heap, damage its records, or reach the
    bytes of a block that the component doesn't keep.
+8. An address or a handle works in no heap with another secret, however close the two secrets are.
 
 ## Other rules
 - A component can have up to 4,294,967,295 claims on one block. One more is refused.

@@ -23,7 +23,7 @@ fn main() {
 
 demo/main.stet is a longer example, which `stet run demo/main.stet` runs.
 
-Your program is the *host*. It keeps the heap, and passes the right `Component` for whichever plug-in is calling. Plug-ins pass each other `Address` values. An address gives the right to claim its whole block, and can't be forged as long as the secret is random and private. Once its block is gone, it finds nothing, even if the memory has been reused.
+Your program is the *host*. It keeps the heap, and passes the right `Component` for whichever plug-in is calling. Plug-ins pass each other `Address` values. An address gives the right to claim its whole block, and can't be forged without the heap's secret. Once its block is gone, it finds nothing, even if the memory has been reused. Draw a new random secret for each heap, as above, and keep it private: heaps with the same secret accept each other's handles and addresses.
 
 | On behalf of a component | What it does |
 |-|-|
@@ -77,6 +77,7 @@ These hold in every state that a heap can reach, whatever the components pass in
 - **Removal.** Afterward the component holds nothing, and the live blocks are just those that others keep. No memory leaks: `free_bytes` is always the capacity less the live blocks and their records.
 - **Bytes.** `bytes` and `write` succeed exactly when the caller keeps the block and the range is inside it. `bytes` gives just that range, and `write` changes just that range. Nothing that's stored through `bytes` can damage the heap's records.
 - **Addresses.** An address anywhere in a live block finds it. No call but `allocate` makes an address find a block that it didn't find before. Each new block takes the next 64-bit serial number, so that can't happen to a stale address until 2^64 more blocks have been made.
+- **Other heaps.** No address or handle works in two heaps whose secrets differ.
 - **Who keeps a block.** `block` and `blocks` name the owner and every claimant, with its number of claims, and nobody else. `blocks` has every live block.
 - **No panics.** No call panics, apart from `add_component`. Indexes and sums are still checked at run time, but those checks are proved never to fail.
 
@@ -87,6 +88,6 @@ The claims are in claimheap.stet and proved.stet. They're worded in terms of cor
 ## What's only tested
 - That removal takes time proportional to a component's own holdings. test/removal_time.stet compares 100 holdings with 20,000, of each kind, and an empty heap with one that has two million others. The rest of what Speed says is measured or tested too.
 - Which `Refusal` a call fails with, apart from `:over_quota`, and that `block` and `blocks` are in order and list nothing twice. tests/model.tests checks these against a separate model on random steps, along with most of what's proved.
-- That another heap's handles and addresses are refused, and that a removed component's handle is still refused after its slot has been reused.
+- That a removed component's handle is still refused after its slot has been reused.
 - That `add_component` doesn't panic. It does so on purpose at the limit of 4,294,967,295 components at once, which no test reaches.
 - Claims that race with their owner's removal (tests/tasks.tests), and the built code on the largest region (slow/largest_region.stet, which is run by hand).

@@ -70,11 +70,13 @@ pub unique type ClaimHeap { accounts: Accounts, store: Store }
   claim books_balance(@accounts, @store)
   // Only `allocate` uses up a serial number, and nothing gives one back.
   claim every pub method except [allocate, bytes] { @store.last_serial == old @store.last_serial }
+  // Handles and addresses carry the same secret, which never changes.
+  claim @store.ledger.heap_secret == @accounts.secret()
   claim every pub method except [bytes] { @secret() == (old self).secret() }
 
 // Makes a heap whose blocks and claim records can add up to `capacity` bytes. The secret should be
-// a large random number. A component that knew it could make a heap of its own with the same one,
-// and use that to forge this heap's addresses and handles.
+// a large random number, drawn anew for each heap. Heaps with the same one accept each other's
+// addresses and handles, so a component that knew it could forge them with a heap of its own.
 pub fn ClaimHeap.new(capacity: Capacity, secret: Int) -> ClaimHeap {
   claim every component: Component { not result.has(component) }
   claim every target: Address { not result.is_live(target) }

@@ -1,6 +1,7 @@
 // An address is a position in the region, with the serial number of the block that it came from. A
 // heap never uses a serial number twice, so a stale address can't lead to someone else's new block.
-pub type Address { pub readonly position: Int, internal serial: u64 }
+// The secret has a field of its own, so that no address is ever equal to one from another heap.
+pub type Address { pub readonly position: Int, internal serial: u64, internal heap_secret: Int }
 
 Address is Equal
 
@@ -9,7 +10,9 @@ Address is Equal
 pub fn Address.plus(self, offset: Int) -> Address {
   claim never panics
 
-  Address { position: @position +% offset, serial: @serial }
+  Address { ..self, position: @position +% offset }
 }
 
-internal fn at(position: Int, serial: u64) -> Address { Address { position, serial } }
+internal fn at(position: Int, serial: u64, heap_secret: Int) -> Address {
+  Address { position, serial, heap_secret }
+}

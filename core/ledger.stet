@@ -11,9 +11,15 @@ pub const nobody: u32 = 0xffff_ffff
 pub data Entry { size: u32, serial: u64, owner: u32 }
 
 // Blocks go by their positions, and components by their slots.
-pub spec data Ledger { blocks: SpecMap<Chunk, Entry>, counts: SpecMap<(Chunk, u32), u32> }
+pub spec data Ledger {
+  heap_secret: Int,
+  blocks: SpecMap<Chunk, Entry>,
+  counts: SpecMap<(Chunk, u32), u32>,
+}
 
-pub spec fn Ledger.empty() -> Ledger { Ledger { blocks: SpecMap(), counts: SpecMap() } }
+pub spec fn Ledger.empty(heap_secret: Int) -> Ledger {
+  Ledger { heap_secret, blocks: SpecMap(), counts: SpecMap() }
+}
 
 pub spec fn Ledger.has(self, block: Chunk) -> Bool { @blocks.has(block) }
 
@@ -128,7 +134,9 @@ pub spec fn Ledger.spans(self, block: Chunk, position: Int) -> Bool {
 }
 
 pub spec fn Ledger.leads_to(self, target: Address, block: Chunk) -> Bool {
-  @spans(block, target.position) and target.serial == @entry(block).serial
+  @spans(block, target.position)
+    and target.serial == @entry(block).serial
+    and target.heap_secret == @heap_secret
 }
 
 // Returns nil if the address isn't in a live block.
@@ -197,10 +205,10 @@ pub proof fn totals_follow(before: Ledger, after: Ledger, changed: Chunk) {
   sum_differs_at(all_positions(), changed, block => before.cost(block), block => after.cost(block))
 }
 
-pub proof fn empty_takes_no_room() {
-  claim Ledger.empty().footprint() == 0
+pub proof fn empty_takes_no_room(heap_secret: Int) {
+  claim Ledger.empty(heap_secret).footprint() == 0
 
-  sum_bounds(all_positions(), block => Ledger.empty().cost(block), 0, 0)
+  sum_bounds(all_positions(), block => Ledger.empty(heap_secret).cost(block), 0, 0)
 }
 
 // To see that just the kept blocks are live, it's enough to look at the one that changed.
@@ -221,9 +229,9 @@ pub spec fn Ledger.spares_others(self, before: Ledger, actor: u32) -> Bool {
   }
 }
 
-// Each block was already live, with the same size and serial number.
+// Each block was already live, with the same size and addresses.
 pub spec fn Ledger.has_no_new_block(self, before: Ledger) -> Bool {
-  every block: Chunk {
+  @heap_secret == before.heap_secret and every block: Chunk {
     if @has(block) {
       before.has(block)
         and @entry(block).size == before.entry(block).size

@@ -34,26 +34,27 @@ const claim_count: Field = 20
 pub type Store {
   region: Region,
   index: BlockIndex,
-  pub readonly last_serial: u64,
-  pub readonly ledger: ProofOnly<Ledger> = proof_only(Ledger.empty()),
+  heap_secret: Int,
+  pub readonly last_serial: u64 = 0,
+  pub readonly ledger: ProofOnly<Ledger>,
   block_lists: ProofOnly<Chains> = proof_only(Chains.empty()),
   record_lists: ProofOnly<Chains> = proof_only(Chains.empty()),
   trees: ProofOnly<Forest> = proof_only(Forest.empty()),
 }
 
-// Serial numbers count on from the heap's secret, and would repeat only after 2^64 blocks.
 pub fn Store.new(capacity: Capacity, heap_secret: Int) -> Store {
-  claim result.is_sound() and identical(result.ledger, Ledger.empty())
+  claim result.is_sound() and identical(result.ledger, Ledger.empty(heap_secret))
   claim result.capacity() == capacity / granule * granule
   claim every slot: u32 {
     result.first_block(slot) == nil and result.first_claim(slot) == nil
   }
 
-  proof ledger.empty_takes_no_room()
+  proof ledger.empty_takes_no_room(heap_secret)
   Store {
     region: Region.new(capacity),
     index: BlockIndex.new(capacity),
-    last_serial: u64.wrap(heap_secret),
+    heap_secret,
+    ledger: proof_only(Ledger.empty(heap_secret)),
   }
 }
 
@@ -443,6 +444,7 @@ pub inline fn Store.find(self, target: Address) -> Chunk? {
   claim result
     == if @ledger.block_at(target) == nil { none } else { some(@ledger.block_at(target)) }
 
+  if target.heap_secret != @heap_secret { return none }
   block = try @block_around(target.position)
   if @serial_of(block) == target.serial { block } else { none }
 }
@@ -467,16 +469,16 @@ pub inline fn Store.start_of(self, block: Chunk) -> Address {
   proved require @is_sound() and @ledger.has(block)
   claim result.position == block + header_size and @ledger.leads_to(result, block)
 
-  address.at(Int(block) + header_size, @serial_of(block))
+  address.at(Int(block) + header_size, @serial_of(block), @heap_secret)
 }
 
 // The same, for the block that was just added. Reading its serial number back from the header would
 // have to wait for the writes.
 pub inline fn Store.start_of_newest(self, block: Chunk) -> Address {
-  proved require @ledger.has(block) and @ledger.entry(block).serial == @last_serial
+  proved require @is_sound() and @ledger.has(block) and @ledger.entry(block).serial == @last_serial
   claim result.position == block + header_size and @ledger.leads_to(result, block)
 
-  address.at(Int(block) + header_size, @last_serial)
+  address.at(Int(block) + header_size, @last_serial, @heap_secret)
 }
 
 pub inline fn Store.size_of(self, block: Chunk) -> Size {
@@ -607,6 +609,7 @@ pub spec fn Store.is_sound(self) -> Bool { @is_consistent() and @ledger.has_just
 // The real fields say just what the ledger does. A block may be waiting to be freed.
 spec fn Store.is_consistent(self) -> Bool {
   @has_structures_in(@region)
+    and @ledger.heap_secret == @heap_secret
     and @ledger.is_apart()
     and @index.end() >= @region.layout().end
     and @region.free_bytes == @capacity() - @ledger.footprint()
