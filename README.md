@@ -74,7 +74,7 @@ These hold in every state that a heap can reach, whatever the components pass in
 - **Charges.** A component's charge is always the cost of the blocks that it keeps, plus a record for each block that it has claims on, and is never past its quota.
 - **What each call does.** `free` succeeds exactly for the owner, and `release` exactly for a claimant. `claim` adds one claim and `release` takes one away. Each changes the caller's charge as described under Charges, for an owner's claim on its own block and for a repeated claim too, and leaves every other block alone.
 - **Refusals.** An allocation or a claim is refused for its quota exactly when it doesn't fit. A valid one is otherwise refused only if no gap is large enough, or at the limit on repeated claims. A refused `allocate`, `free`, `claim`, `release`, `write` or `remove_component` changes nothing. These six always end, and the compiler checks that they take no memory from the system.
-- **Removal.** Afterward the component holds nothing, and the live blocks are just those that others keep. No memory leaks: `free_bytes` is always the capacity less the live blocks and their records.
+- **Removal.** Afterward the component holds nothing, its handle never works again, and the live blocks are just those that others keep. No memory leaks: `free_bytes` is always the capacity less the live blocks and their records.
 - **Bytes.** `bytes` and `write` succeed exactly when the caller keeps the block and the range is inside it. `bytes` gives just that range, and `write` changes just that range. Nothing that's stored through `bytes` can damage the heap's records.
 - **Addresses.** An address anywhere in a live block finds it. No call but `allocate` makes an address find a block that it didn't find before. Each new block takes the next 64-bit serial number, so that can't happen to a stale address until 2^64 more blocks have been made.
 - **Other heaps.** No address or handle works in two heaps whose secrets differ.
@@ -88,6 +88,5 @@ The claims are in claimheap.stet and proved.stet. They're worded in terms of cor
 ## What's only tested
 - That removal takes time proportional to a component's own holdings. test/removal_time.stet compares 100 holdings with 20,000, of each kind, and an empty heap with one that has two million others. The rest of what Speed says is measured or tested too.
 - Which `Refusal` a call fails with, apart from `:over_quota`, and that `block` and `blocks` are in order and list nothing twice. tests/model.tests checks these against a separate model on random steps, along with most of what's proved.
-- That a removed component's handle is still refused after its slot has been reused.
 - That `add_component` doesn't panic. It does so on purpose at the limit of 4,294,967,295 components at once, which no test reaches.
 - Claims that race with their owner's removal (tests/tasks.tests), and the built code on the largest region (slow/largest_region.stet, which is run by hand).

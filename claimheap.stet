@@ -73,6 +73,12 @@ pub unique type ClaimHeap { accounts: Accounts, store: Store }
   // Handles and addresses carry the same secret, which never changes.
   claim @store.ledger.heap_secret == @accounts.secret()
   claim every pub method except [bytes] { @secret() == (old self).secret() }
+  // A removed component's handle never works again, even once another component has its slot.
+  claim every pub method except [bytes] {
+    every component: Component {
+      if (old @accounts).has_retired(component) { @accounts.has_retired(component) }
+    }
+  }
 
 // Makes a heap whose blocks and claim records can add up to `capacity` bytes. The secret should be
 // a large random number, drawn anew for each heap. Heaps with the same one accept each other's
@@ -101,6 +107,7 @@ pub fn ClaimHeap.add_component(edit self, quota: Size) -> Component {
 // number. Blocks that others keep alive stay as they are. Its handle is refused from then on.
 pub fn ClaimHeap.remove_component(edit self, component: Component) fails Refusal {
   claim succeeds == (old self).has(component) and not @has(component)
+  claim if succeeds { @accounts.has_retired(component) }
 
   // What's left is just what the others keep.
   claim every target: Address {

@@ -69,6 +69,7 @@ pub fn Accounts.new(heap_secret: Int) -> Accounts {
 pub fn Accounts.open(edit self, quota: Size) -> Component {
   claim (old self).in_slot(result.slot) is none and @has(result)
   claim @in_slot(result.slot) == Account { quota } and @differs_only_for(old self, result)
+  claim result.id == @last_id > old @last_id
 
   @last_id += 1
   account = Account { quota }
@@ -132,6 +133,11 @@ pub spec fn Accounts.component_in(self, slot: u32) -> Component {
 
 pub spec fn Accounts.has(self, component: Component) -> Bool {
   @in_slot(component.slot) is not none and component == @component_in(component.slot)
+}
+
+// The handle is refused, and its id won't be given out again.
+pub spec fn Accounts.has_retired(self, component: Component) -> Bool {
+  not @has(component) and component.id <= @last_id
 }
 
 // No other component has come or gone, and no other slot has changed.
