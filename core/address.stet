@@ -8,6 +8,8 @@ Address is Equal
 // Moves an address by some bytes, in either direction. It finds nothing while it's outside its
 // block. It wraps as a pointer does, since the offset may come from a hostile component.
 pub fn Address.plus(self, offset: Int) -> Address {
+  claim result.position -% @position == offset
+  claim result.serial == @serial and result.heap_secret == @heap_secret
   claim never panics
 
   Address { ..self, position: @position +% offset }
