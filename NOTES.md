@@ -4,10 +4,17 @@
 - **Is a quota a reservation?** SPEC.md doesn't say. Here it's only a ceiling: quotas may add up to
   more than the region, and a call that's within its quota is refused if no gap is large enough. So
   one component can crowd out another's new blocks and claims, by filling or fragmenting the region.
+  Quotas that add up to the region don't prevent that: in 64 KiB split evenly between two, one's two
+  empty blocks can leave the other no gap for 24,000 bytes.
+- **May one component slow another's `allocate`?** SPEC.md limits only the time of a removal. Here
+  a request is never refused while a gap fits, so in a full region it may search every gap of nearly
+  its size. With 256 MiB laid out for the worst, 126,144 allocations took 42 s. Giving up early would
+  bound that, but refuse some requests that fit. A tree of gaps would do both, with new proofs.
 - **Does a second claim on the same block cost more?** Here it doesn't. A component pays for a block
   once and for one record, however many claims it has on it, and must release each of them.
 - **May a claimant write to the block?** Here it may. A claim keeps the memory, and doesn't freeze
-  what's in it.
+  what's in it. Anyone with an address can claim, read and write the whole block, even an owner that
+  has freed it.
 
 ## Rules that must always hold
 1. A block lives, with its bytes intact, until its owner and every claimant have let go. Then its

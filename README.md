@@ -53,7 +53,7 @@ A component pays once for each block that it keeps alive, as owner, claimant or 
 Blocks and claim records share the region. Outside it are an index of 1.2% of the capacity, 3 KB of free lists and the table of components.
 
 ## Speed
-Finding a block from an address takes constant time. Finding a component's claim on it takes at most one step more than log2 of the most components there have been at once, rounded up. Removing a component does that once for each of its claims, and constant work for each of its blocks, whatever their sizes. `allocate` takes constant time plus the zeroing, except that for a block of about 1 KiB or more, when no clearly larger gap is left, it looks through the gaps of nearly that size.
+Finding a block from an address takes constant time. Finding a component's claim on it takes at most one step more than log2 of the most components there have been at once, rounded up. Removing a component does that once for each of its claims, and constant work for each of its blocks, whatever their sizes. `allocate` takes constant time plus the zeroing, except that for a block of about 1 KiB or more, when no clearly larger gap is left, it looks through the gaps of nearly that size. Another component can leave many of those, so in a full region of 256 MiB one call can take over a millisecond.
 
 These are from bench/main.stet (`stet build bench/main.stet -o tmp/bench && tmp/bench`), on one x86-64 core, with blocks of 16 to 512 bytes used in random order. The larger heap mostly waits for memory.
 
@@ -75,13 +75,13 @@ These hold in every state that a heap can reach, whatever the components pass in
 - **What each call does.** `free` succeeds exactly for the owner, and `release` exactly for a claimant. `claim` adds one claim and `release` takes one away. Each changes the caller's charge as described under Charges, for an owner's claim on its own block and for a repeated claim too, and leaves every other block alone.
 - **Refusals.** An allocation or a claim is refused for its quota exactly when it doesn't fit. A valid one is otherwise refused only if no gap is large enough, or at the limit on repeated claims. A refused `allocate`, `free`, `claim`, `release`, `write` or `remove_component` changes nothing. These six always end, and the compiler checks that they take no memory from the system.
 - **Removal.** Afterward the component holds nothing, its handle never works again, and the live blocks are just those that others keep. No memory leaks: `free_bytes` is always the capacity less the live blocks and their records.
-- **Bytes.** `bytes` and `write` succeed exactly when the caller keeps the block and the range is inside it. `bytes` gives just that range, and `write` changes just that range. Nothing that's stored through `bytes` can damage the heap's records.
-- **Addresses.** An address anywhere in a live block finds it. No call but `allocate` makes an address find a block that it didn't find before. Each new block takes the next 64-bit serial number, so that can't happen to a stale address until 2^64 more blocks have been made.
+- **Bytes.** `bytes` and `write` succeed exactly when the address is in a block that the caller keeps, and the range ends inside it. `bytes` gives just that range, and `write` changes just that range. Nothing that's stored through `bytes` can damage the heap's records.
+- **Addresses.** An address anywhere in a live block finds it, and `plus` moves one by just its offset. No call but `allocate` makes an address find a block that it didn't find before. Each new block takes the next 64-bit serial number, so that can't happen to a stale address until 2^64 more blocks have been made.
 - **Other heaps.** No address or handle works in two heaps whose secrets differ.
 - **Who keeps a block.** `block` and `blocks` name the owner and every claimant, with its number of claims, and nobody else. `blocks` has every live block.
 - **No panics.** No call panics, apart from `add_component`. Indexes and sums are still checked at run time, but those checks are proved never to fail.
 
-The proofs stop at the host. They take it that it passes the right `Component` and keeps the secret, and that the system has memory for `ClaimHeap.new`, `block` and `blocks`.
+The proofs stop at the host. They take it that it passes the right `Component` and keeps the secret, and that the system has memory for `ClaimHeap.new`, `block` and `blocks`. The host also panics if it passes a capacity outside its range, or gives `add_component` or `block_cost` a number that's negative or over 2^56. So check such a number first if it comes from a plug-in.
 
 The claims are in claimheap.stet and proved.stet. They're worded in terms of core/ledger.stet, a plain model of who holds what, which exists only in proofs. A program that imports the package proves part of it again, which adds about a minute to its first `stet prove` or release. After a change, run slow/importer.sh to check that one still can.
 
