@@ -207,8 +207,6 @@ pub proof fn totals_follow(before: Ledger, after: Ledger, changed: Chunk) {
 
 pub proof fn empty_takes_no_room(heap_secret: Int) {
   claim Ledger.empty(heap_secret).footprint() == 0
-
-  sum_bounds(all_positions(), block => Ledger.empty(heap_secret).cost(block), 0, 0)
 }
 
 // To see that just the kept blocks are live, it's enough to look at the one that changed.
