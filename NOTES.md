@@ -1,20 +1,7 @@
 # Notes
 
 ## Open questions
-- **Is a quota a reservation?** SPEC.md doesn't say. Here it's only a ceiling: quotas may add up to
-  more than the region, and a call that's within its quota is refused if no gap is large enough. So
-  one component can crowd out another's new blocks and claims, by filling or fragmenting the region.
-  Quotas that add up to the region don't prevent that: in 64 KiB split evenly between two, one's two
-  empty blocks can leave the other no gap for 24,000 bytes.
-- **May one component slow another's `allocate`?** SPEC.md limits only the time of a removal. Here
-  a request is never refused while a gap fits, so in a full region it may search every gap of nearly
-  its size. With 256 MiB laid out for the worst, 126,144 allocations took 42 s. Giving up early would
-  bound that, but refuse some requests that fit. A tree of gaps would do both, with new proofs.
-- **Does a second claim on the same block cost more?** Here it doesn't. A component pays for a block
-  once and for one record, however many claims it has on it, and must release each of them.
-- **May a claimant write to the block?** Here it may. A claim keeps the memory, and doesn't freeze
-  what's in it. Anyone with an address can claim, read and write the whole block, even an owner that
-  has freed it.
+None.
 
 ## Rules that must always hold
 1. A block lives, with its bytes intact, until its owner and every claimant have let go. Then its
@@ -29,8 +16,17 @@
 7. Nothing that a component passes in or writes can crash the heap, damage its records, or reach the
    bytes of a block that the component doesn't keep.
 8. An address or a handle works in no heap with another secret, however close the two secrets are.
+9. Nothing that a component does with an address lets it read or change a byte that the address
+   didn't allow, or gives it an address that does.
+10. A frozen block's bytes never change for as long as it lives.
+11. Limits and freezing never change who keeps a block alive, or anyone's charge.
 
 ## Other rules
+- A quota is a ceiling, and sets no memory aside. So a call that's within its quota can be refused
+  for room, when others have filled or fragmented the region.
+- An allocation is never refused for room while a gap fits, even if the search is slow.
+- A repeated claim costs nothing more, and each needs its own release.
+- A claimant may write, unless the address's limits forbid it or the block is frozen.
 - A component can have up to 4,294,967,295 claims on one block. One more is refused.
 - A block that its owner has freed can still be claimed, for as long as someone keeps it alive.
 - `free` never undoes a claim, even the owner's own, and `release` never frees as the owner.
@@ -40,3 +36,28 @@
 - If a request is both over its quota and too large for any gap, it's refused as `:over_quota`.
 - A heap can have up to 4,294,967,295 components at once. Adding one more panics.
 - Component ids count up from 1, and a heap never reuses one.
+
+### Limits and freezing
+- Anyone can make a read-only address from any address, even one that finds no block.
+- An address has a reach, which is at first its whole block. Anyone can narrow it to some bytes from
+  its position on, and the result is read-only if the original was. Narrowing is refused, in this
+  order, as `:no_such_block`, `:negative_size`, or `:out_of_bounds` if the range isn't in the reach.
+- `read`, `bytes` and `write` are refused, in this order, as `:no_such_component`, `:no_such_block`,
+  `:not_keeper`, `:negative_size`, or `:out_of_bounds` if the range isn't in the reach. After those,
+  `bytes` and `write` are refused as `:read_only` if the address is read-only or the block is frozen,
+  even for no bytes.
+- A range of no bytes is in the reach from its first position to just past its last byte, so long as
+  the address still finds its block.
+- `:out_of_bounds` keeps its message, "the bytes run past the end of the block", even when it's only
+  the reach that they leave, since programs that use no limits must get the answers that they did.
+- Limits belong to the address. They bind even the owner, stay with it when it's moved, and cost no
+  quota and no room. Addresses with different limits are unequal. One that's narrowed to the reach
+  that it already had is equal to the original.
+- Limits govern bytes alone. From anywhere in its block, a limited address can claim, release, free,
+  freeze or ask. A claim keeps the whole block, and any address in the block can release it.
+- `block` gives the block's start with the limits of the address that was asked about. The addresses
+  from `allocate`, `blocks` and `address_at` have no limits.
+- Freezing is refused for the same reasons as a free. It works while others have claims, binds every
+  address, and outlasts the owner. Doing it again changes nothing. A new block is never frozen.
+- Anyone can ask for an address's reach, whether it's read-only and whether its block is frozen.
+  Freezing doesn't make an address count as read-only. One that finds no block gets no answer.
