@@ -290,8 +290,21 @@ inline fn claim_cost(blocks: Store, block: Chunk, claimant: Component) -> Int {
   record_cost + if blocks.is_owner(block, claimant.slot) { 0 } else { Int(blocks.cost_of(block)) }
 }
 
-// Returns `size` bytes from an address on, to read or to change in place. The component has to be
-// keeping the block alive.
+// Returns `size` bytes from an address on, without copying them. They can't be changed through it.
+// The component has to be keeping the block alive.
+pub fn ClaimHeap.read(self, keeper: Component, target: Address, size: Int) -> [u8] fails Refusal {
+  spec offset = @offset(target)
+  claim succeeds == @may_reach(keeper, target, size)
+  claim if succeeds { result == @contents(target)[offset..offset + size] }
+  claim never allocates
+  claim never panics
+  claim terminates
+
+  @check_access(keeper, target, size)
+  @store.lend()[target.position..target.position + size]
+}
+
+// Returns bytes on the same terms as `read`, to change in place.
 pub fn ClaimHeap.bytes(self, keeper: Component, target: Address, size: Int) -> edit [u8]
     fails Refusal {
   @check_access(keeper, target, size)

@@ -294,3 +294,18 @@ test "a component's own addresses don't tell it when a guess at the secret is cl
     expect not seen.has(imitation.allocate(imitation.add_component(32), 0))
   }
 }
+
+test "read gives the same bytes on the same terms" {
+  var heap = ClaimHeap.new(1024, secret: 7)
+  owner = heap.add_component(1024)
+  stranger = heap.add_component(1024)
+  block = heap.allocate(owner, 5)
+  heap.write(owner, block, "hello")
+  expect heap.read(owner, block.plus(1), 4).utf8() == "ello"
+  expect heap.read(owner, block, each(6, Int.max_value())) fails :out_of_bounds
+  expect heap.read(owner, block, -1) fails :negative_size
+  expect heap.read(stranger, block, -1) fails :not_keeper
+  expect heap.read(stranger, block.plus(5), -1) fails :no_such_block
+  heap.remove_component(stranger)
+  expect heap.read(stranger, block.plus(5), -1) fails :no_such_component
+}
