@@ -44,6 +44,7 @@ pub table Refusal   | message: Str {
   too_many_claims   | "the component already has 4,294,967,295 claims on the block"
   not_keeper        | "the component neither owns the block nor has a claim on it"
   out_of_bounds     | "the bytes run past the end of the block"
+  read_only         | "the address is read-only"
 }
 
 Refusal is Shown {
@@ -142,6 +143,7 @@ pub fn ClaimHeap.allocate(edit self, owner: Component, size: Int) -> Address fai
     not (old self).is_live(result)
       and @owns(owner, result)
       and @offset(result) == 0
+      and result.is_unlimited()
       and @contents(result) == repeated_byte(0, size)
       and @claims(owner, result) == 0
       and other_blocks_are_untouched(old self, self, @block_at(result))
@@ -294,7 +296,7 @@ inline fn claim_cost(blocks: Store, block: Chunk, claimant: Component) -> Int {
 // The component has to be keeping the block alive.
 pub fn ClaimHeap.read(self, keeper: Component, target: Address, size: Int) -> [u8] fails Refusal {
   spec offset = @offset(target)
-  claim succeeds == @may_reach(keeper, target, size)
+  claim succeeds == @may_read(keeper, target, size)
   claim if succeeds { result == @contents(target)[offset..offset + size] }
   claim never allocates
   claim never panics
@@ -304,10 +306,11 @@ pub fn ClaimHeap.read(self, keeper: Component, target: Address, size: Int) -> [u
   @store.lend()[target.position..target.position + size]
 }
 
-// Returns bytes on the same terms as `read`, to change in place.
+// Returns bytes on the same terms as `read`, to change in place. So the address can't be read-only.
 pub fn ClaimHeap.bytes(self, keeper: Component, target: Address, size: Int) -> edit [u8]
     fails Refusal {
   @check_access(keeper, target, size)
+  if target.is_read_only { fail :read_only }
   @store.lend()[target.position..target.position + size]
 }
 
@@ -325,12 +328,12 @@ inline fn ClaimHeap.check_access(self, keeper: Component, target: Address, size:
   if size > end - target.position { fail :out_of_bounds }
 }
 
-// Copies bytes into a block that the component is keeping alive.
+// Copies bytes in, on the same terms as `bytes`.
 pub fn ClaimHeap.write(edit self, keeper: Component, target: Address, source: [u8]) fails Refusal {
   spec before = old self
   spec offset = before.offset(target)
   spec was = before.contents(target)
-  claim succeeds == before.may_reach(keeper, target, source.size)
+  claim succeeds == before.may_write(keeper, target, source.size)
   claim if succeeds {
     @contents(target) == was[..offset] + source + was[offset + source.size..]
   }
@@ -356,20 +359,26 @@ pub fn ClaimHeap.write(edit self, keeper: Component, target: Address, source: [u
   )
 }
 
-// Says who keeps the block at an address alive, or returns none if there's no such block.
+// Says who keeps the block at an address alive, or returns none if there's no such block. The
+// start that it gives has the same limits as the address.
 pub fn ClaimHeap.block(self, target: Address) -> Block? {
   claim (result is not none) == @is_live(target)
-  claim if result is some(block) { @is_true_of(block, @block_at(target)) }
+  claim if result is some(block) {
+    @is_true_of(block, @block_at(target)) and block.start.has_limits_of(target)
+  }
+
   claim never panics
 
-  @describe(try @store.find(target))
+  @describe(try @store.find(target), target)
 }
 
 // Says who keeps each block alive, in order of position. It's for the host, since it gives an
 // address for every block.
 pub fn ClaimHeap.blocks(self) -> List<Block> {
   claim every block in result {
-    @is_live(block.start) and @is_true_of(block, @block_at(block.start))
+    @is_live(block.start)
+      and @is_true_of(block, @block_at(block.start))
+      and block.start.is_unlimited()
   }
 
   claim every target: Address {
@@ -378,7 +387,7 @@ pub fn ClaimHeap.blocks(self) -> List<Block> {
 
   claim never panics
 
-  @store.blocks().map(block => @describe(block))
+  @store.blocks().map(block => @describe(block, @store.start_of(block)))
 }
 
 fn ClaimHeap.claimants(self, block: Chunk) -> List<Claimant> {
@@ -393,13 +402,14 @@ fn ClaimHeap.claimants(self, block: Chunk) -> List<Claimant> {
   claimants
 }
 
-fn ClaimHeap.describe(self, block: Chunk) -> Block {
-  proved require @store.ledger.has(block)
-  claim @is_true_of(result, block)
+// The start is made by moving `target`, so that it allows no more than `target` does.
+fn ClaimHeap.describe(self, block: Chunk, target: Address) -> Block {
+  proved require @store.ledger.leads_to(target, block)
+  claim @is_true_of(result, block) and result.start.has_limits_of(target)
 
   proof keepers_have_accounts(self, block)
   Block {
-    start: @store.start_of(block),
+    start: target.plus(@store.start_of(block).position - target.position),
     size: @store.size_of(block),
     owner: @store.owner_of(block).map(slot => @accounts.id_in(slot)),
     claimants: @claimants(block),
@@ -407,11 +417,19 @@ fn ClaimHeap.describe(self, block: Chunk) -> Block {
 }
 
 // Turns a bare position, such as one that a device reports, into an address in whichever block is
-// there now. It's for the host, since a component could reach any block by guessing numbers.
+// there now, with no limits. It's for the host, since a component could reach any block by guessing
+// numbers.
 pub fn ClaimHeap.address_at(self, position: Int) -> Address? {
-  claim if result is some(found) { found.position == position and @is_live(found) }
+  claim if result is some(found) {
+    found.position == position and @is_live(found) and found.is_unlimited()
+  }
+
   claim every target: Address {
-    if target.position == position and @is_live(target) { result == target }
+    if target.position == position and @is_live(target) {
+      result is some(found)
+        and @block_at(found) == @block_at(target)
+        and (found == target) == target.is_unlimited()
+    }
   }
 
   claim never panics
@@ -456,8 +474,8 @@ pub proof fn a_block_lives_while_it_is_kept(heap: ClaimHeap, target: Address) {
 // `bytes` gives a component just what it asked for of a block that it keeps, or else refuses.
 pub proof fn bytes_stay_inside(heap: ClaimHeap, keeper: Component, target: Address, size: Int) {
   spec offset = heap.offset(target)
-  claim (heap.bytes(keeper, target, size) succeeds) == heap.may_reach(keeper, target, size)
-  claim if heap.may_reach(keeper, target, size) {
+  claim (heap.bytes(keeper, target, size) succeeds) == heap.may_write(keeper, target, size)
+  claim if heap.may_write(keeper, target, size) {
     heap.bytes(keeper, target, size) == heap.contents(target)[offset..offset + size]
   }
 }
@@ -507,9 +525,13 @@ spec fn ClaimHeap.contents(self, target: Address) -> [u8] { @store.contents(@blo
 // How far into its block the address is.
 spec fn ClaimHeap.offset(self, target: Address) -> Int { target.position - 32 - @block_at(target) }
 
-spec fn ClaimHeap.may_reach(self, keeper: Component, target: Address, size: Int) -> Bool {
+spec fn ClaimHeap.may_read(self, keeper: Component, target: Address, size: Int) -> Bool {
   @keeps(keeper, target)
     and 0 <= @offset(target) <= @offset(target) + size <= @contents(target).size
+}
+
+spec fn ClaimHeap.may_write(self, keeper: Component, target: Address, size: Int) -> Bool {
+  @may_read(keeper, target, size) and not target.is_read_only
 }
 
 // The description has the block's start and size, and names all of its keepers and nobody else.

@@ -1,7 +1,12 @@
 // An address is a position in the region, with the serial number of the block that it came from. A
 // heap never uses a serial number twice, so a stale address can't lead to someone else's new block.
 // The secret has a field of its own, so that no address is ever equal to one from another heap.
-pub type Address { pub readonly position: Int, internal serial: u64, internal heap_secret: Int }
+pub type Address {
+  pub readonly position: Int,
+  internal serial: u64,
+  internal heap_secret: Int,
+  pub readonly is_read_only: Bool = false,
+}
 
 Address is Equal
 
@@ -9,12 +14,26 @@ Address is Equal
 // block. It wraps as a pointer does, since the offset may come from a hostile component.
 pub fn Address.plus(self, offset: Int) -> Address {
   claim result.position -% @position == offset
-  claim result.serial == @serial and result.heap_secret == @heap_secret
+  claim result == Address { ..self, position: result.position }
   claim never panics
 
   Address { ..self, position: @position +% offset }
 }
 
+// Returns the same address, but one that no byte can be changed through.
+pub fn Address.read_only(self) -> Address {
+  claim result == Address { ..self, is_read_only: true }
+  claim never panics
+
+  Address { ..self, is_read_only: true }
+}
+
 internal fn at(position: Int, serial: u64, heap_secret: Int) -> Address {
   Address { position, serial, heap_secret }
 }
+
+pub spec fn Address.has_limits_of(self, other: Address) -> Bool {
+  @is_read_only == other.is_read_only
+}
+
+pub spec fn Address.is_unlimited(self) -> Bool { not @is_read_only }

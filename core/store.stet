@@ -468,6 +468,7 @@ pub inline fn Store.block_around(self, position: Int) -> Chunk? {
 pub inline fn Store.start_of(self, block: Chunk) -> Address {
   proved require @is_sound() and @ledger.has(block)
   claim result.position == block + header_size and @ledger.leads_to(result, block)
+  claim result.is_unlimited()
 
   address.at(Int(block) + header_size, @serial_of(block), @heap_secret)
 }
@@ -477,6 +478,7 @@ pub inline fn Store.start_of(self, block: Chunk) -> Address {
 pub inline fn Store.start_of_newest(self, block: Chunk) -> Address {
   proved require @is_sound() and @ledger.has(block) and @ledger.entry(block).serial == @last_serial
   claim result.position == block + header_size and @ledger.leads_to(result, block)
+  claim result.is_unlimited()
 
   address.at(Int(block) + header_size, @last_serial, @heap_secret)
 }
