@@ -293,7 +293,7 @@ inline fn claim_cost(blocks: Store, block: Chunk, claimant: Component) -> Int {
 }
 
 // Returns `size` bytes from an address on, without copying them. They can't be changed through it.
-// The component has to be keeping the block alive.
+// The component has to be keeping the block alive, and the bytes have to be in the address's reach.
 pub fn ClaimHeap.read(self, keeper: Component, target: Address, size: Int) -> [u8] fails Refusal {
   spec offset = @offset(target)
   claim succeeds == @may_read(keeper, target, size)
@@ -323,9 +323,16 @@ inline fn ClaimHeap.check_access(self, keeper: Component, target: Address, size:
   if @accounts.get(keeper) is none { fail :no_such_component }
   block = @store.find(target) else fail :no_such_block
   if not @store.is_keeper(block, keeper.slot) { fail :not_keeper }
+  @check_reach(block, target, size)
+}
+
+inline fn ClaimHeap.check_reach(self, block: Chunk, target: Address, size: Int) fails Refusal {
+  proved require @store.ledger.leads_to(target, block)
+  claim succeeds == @reaches(target, size)
+
   if size < 0 { fail :negative_size }
-  end = @store.start_of(block).position + @store.size_of(block)
-  if size > end - target.position { fail :out_of_bounds }
+  (start, end) = @store.reach_of(block, target)
+  if target.position < start or size > end - target.position { fail :out_of_bounds }
 }
 
 // Copies bytes in, on the same terms as `bytes`.
@@ -357,6 +364,27 @@ pub fn ClaimHeap.write(edit self, keeper: Component, target: Address, source: [u
     target.position,
     source,
   )
+}
+
+// Returns an address with the same position that reaches just `size` bytes from there. They have to
+// be inside the present reach. It's read-only if the original is.
+pub fn ClaimHeap.narrow(self, target: Address, size: Int) -> Address fails Refusal {
+  claim succeeds == @reaches(target, size)
+  claim if succeeds {
+    result.position == target.position
+      and @block_at(result) == @block_at(target)
+      and @reach_start(result) == target.position
+      and @reach_end(result) == target.position + size
+      and result.is_read_only == target.is_read_only
+  }
+
+  claim never allocates
+  claim never panics
+  claim terminates
+
+  block = @store.find(target) else fail :no_such_block
+  @check_reach(block, target, size)
+  @store.with_reach(block, target, size)
 }
 
 // Says who keeps the block at an address alive, or returns none if there's no such block. The
@@ -525,9 +553,19 @@ spec fn ClaimHeap.contents(self, target: Address) -> [u8] { @store.contents(@blo
 // How far into its block the address is.
 spec fn ClaimHeap.offset(self, target: Address) -> Int { target.position - 32 - @block_at(target) }
 
-spec fn ClaimHeap.may_read(self, keeper: Component, target: Address, size: Int) -> Bool {
-  @keeps(keeper, target)
+spec fn ClaimHeap.reach_start(self, target: Address) -> Int { @store.ledger.reach_start(target) }
+
+spec fn ClaimHeap.reach_end(self, target: Address) -> Int { @store.ledger.reach_end(target) }
+
+// The `size` bytes from the address on are inside its block, and inside its reach.
+spec fn ClaimHeap.reaches(self, target: Address, size: Int) -> Bool {
+  @is_live(target)
     and 0 <= @offset(target) <= @offset(target) + size <= @contents(target).size
+    and @reach_start(target) <= target.position <= @reach_end(target) - size
+}
+
+spec fn ClaimHeap.may_read(self, keeper: Component, target: Address, size: Int) -> Bool {
+  @keeps(keeper, target) and @reaches(target, size)
 }
 
 spec fn ClaimHeap.may_write(self, keeper: Component, target: Address, size: Int) -> Bool {

@@ -153,6 +153,16 @@ pub spec fn Ledger.block_at(self, target: Address) -> Chunk {
   all_positions().first_where(block => @leads_to(target, block)) else nil
 }
 
+// The first position that a live address reaches, and the one just past its last.
+
+pub spec fn Ledger.reach_start(self, target: Address) -> Int {
+  @block_at(target) + 32 + target.low_margin
+}
+
+pub spec fn Ledger.reach_end(self, target: Address) -> Int {
+  @block_at(target) + 32 + @entry(@block_at(target)).size - target.high_margin
+}
+
 // No two blocks overlap.
 pub spec fn Ledger.is_apart(self) -> Bool {
   opaque

@@ -483,6 +483,28 @@ pub inline fn Store.start_of_newest(self, block: Chunk) -> Address {
   address.at(Int(block) + header_size, @last_serial, @heap_secret)
 }
 
+// Returns the first position that an address reaches in its block, and the one just past its last.
+pub inline fn Store.reach_of(self, block: Chunk, target: Address) -> (Int, Int) {
+  proved require @is_sound() and @ledger.leads_to(target, block)
+  claim result.0 == @ledger.reach_start(target) and result.1 == @ledger.reach_end(target)
+
+  start = Int(block) + header_size
+  (start + target.low_margin, start + @size_of(block) - target.high_margin)
+}
+
+// Returns the same address, reaching just `size` bytes of its block from its position on.
+pub fn Store.with_reach(self, block: Chunk, target: Address, size: Size) -> Address {
+  proved require @is_sound() and @ledger.leads_to(target, block)
+  proved require target.position + size <= @ledger.reach_end(target)
+  claim result.position == target.position and result.is_read_only == target.is_read_only
+  claim @ledger.leads_to(result, block)
+  claim @ledger.reach_start(result) == target.position
+    and @ledger.reach_end(result) == target.position + size
+
+  offset = target.position - header_size - block
+  target.with_margins(u32(offset), u32(@size_of(block) - offset - size))
+}
+
 pub inline fn Store.size_of(self, block: Chunk) -> Size {
   proved require @is_sound() and @ledger.has(block)
   claim result == @ledger.entry(block).size and @is_in_payload(block, block + header_size, result)

@@ -53,3 +53,62 @@ test "an address stays read-only when it's moved, and when it's asked who keeps 
   expect heap.block(view.plus(3999))?.start == view
   expect heap.write(camera, view.plus(9), "x") fails :read_only
 }
+
+test "a narrowed address reaches just its window, and finds its block from anywhere in it" {
+  var Device { heap, encoder, frame, .. } = new_device()
+  window = heap.narrow(frame.plus(1000), 100)
+  heap.claim(encoder, window)
+  expect charge(heap, encoder) == 4064
+  expect heap.write(encoder, window, List.filled(100, u8(1))) succeeds
+  expect heap.write(encoder, window, List.filled(101, u8(2))) fails :out_of_bounds
+  expect heap.bytes(encoder, window, 101) fails :out_of_bounds
+  expect heap.read(encoder, window.plus(-1), 1) fails :out_of_bounds
+  expect heap.read(encoder, window.plus(100), 0) succeeds
+  expect heap.read(encoder, window.plus(100), 1) fails :out_of_bounds
+  for offset in [-1, 101] {
+    expect heap.read(encoder, window.plus(offset), 0) fails :out_of_bounds
+  }
+
+  expect heap.release(encoder, window.plus(3000)) fails :no_such_block
+  heap.release(encoder, window.plus(2999))
+  expect charge(heap, encoder) == 0
+}
+
+test "narrowing never widens an address, or lets it write" {
+  var Device { heap, camera, frame, .. } = new_device()
+  view = heap.narrow(frame.plus(1000), 100).read_only().plus(40)
+  expect heap.narrow(view, each(61, Int.max_value())) fails :out_of_bounds
+  expect heap.narrow(view, -1) fails :negative_size
+  expect heap.narrow(view.plus(-41), -1) fails :negative_size
+  expect heap.narrow(view.plus(-1041), -1) fails :no_such_block
+
+  tail = heap.narrow(view, 60)
+  expect heap.write(camera, tail, List.filled(61, u8(1))) fails :out_of_bounds
+  expect heap.write(camera, tail, List.filled(60, u8(1))) fails :read_only
+  expect heap.narrow(tail.plus(-1), 1) fails :out_of_bounds
+}
+
+test "asking who keeps a block loosens no limit, and the host's addresses have none" {
+  var Device { heap, camera, encoder, frame } = new_device()
+  view = heap.narrow(frame.plus(1000), 100).read_only()
+  heap.claim(encoder, view)
+  block = try heap.block(view)
+  expect block.start.position == frame.position and block.size == 4000 and block.owner == camera.id
+  expect block.claimants == [claimheap.Claimant { id: encoder.id, claims: 1 }]
+  expect heap.read(encoder, block.start, 1) fails :out_of_bounds
+  expect heap.read(encoder, block.start.plus(1000), 7).utf8() == "a heron"
+  expect heap.write(encoder, block.start.plus(1000), "x") fails :read_only
+
+  expect heap.blocks()[0].start == frame
+  expect heap.write(encoder, try heap.address_at(frame.position), List.filled(4000, u8(1))) succeeds
+}
+
+test "addresses are equal just when their limits are" {
+  Device { heap, frame, .. } = new_device()
+  middle = frame.plus(1000)
+  window = heap.narrow(middle, 100)
+  expect window != middle and window != heap.narrow(middle, 99)
+  expect window != heap.narrow(middle.plus(-1), 101).plus(1)
+  expect heap.narrow(heap.narrow(frame, 2000).plus(1000), 100) == window
+  expect heap.narrow(frame, 4000) == frame
+}
