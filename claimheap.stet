@@ -44,7 +44,7 @@ pub table Refusal   | message: Str {
   too_many_claims   | "the component already has 4,294,967,295 claims on the block"
   not_keeper        | "the component neither owns the block nor has a claim on it"
   out_of_bounds     | "the bytes run past the end of the block"
-  read_only         | "the address is read-only"
+  read_only         | "the address is read-only, or its block is frozen"
 }
 
 Refusal is Shown {
@@ -144,6 +144,7 @@ pub fn ClaimHeap.allocate(edit self, owner: Component, size: Int) -> Address fai
       and @owns(owner, result)
       and @offset(result) == 0
       and result.is_unlimited()
+      and not @is_frozen(result)
       and @contents(result) == repeated_byte(0, size)
       and @claims(owner, result) == 0
       and other_blocks_are_untouched(old self, self, @block_at(result))
@@ -202,6 +203,34 @@ pub fn ClaimHeap.free(edit self, owner: Component, target: Address) fails Refusa
   @store.disown(block, edit account.first_block)
   proof books_follow(before, @accounts, @store, owner)
   proof ledger.same_block_or_none(before.store.ledger, @store.ledger, target)
+}
+
+// Makes a block read-only through every address, for as long as it lives. Only its owner can.
+pub fn ClaimHeap.freeze(edit self, owner: Component, target: Address) fails Refusal {
+  spec before = old self
+  claim succeeds == before.owns(owner, target)
+  claim if succeeds { @is_frozen(target) }
+
+  // No other block freezes, and nobody's bytes, holdings or charge change.
+  claim every other: Address {
+    @block_at(other) == before.block_at(other)
+      and @contents(other) == before.contents(other)
+      and (@block_at(other) == @block_at(target) or @is_frozen(other) == before.is_frozen(other))
+      and every component: Component { holds_the_same(before, self, component, other) }
+  }
+
+  claim identical(@accounts, before.accounts) and @free_bytes() == before.free_bytes()
+  claim if fails or before.is_frozen(target) { identical(self, old self) }
+  claim never allocates
+  claim never panics
+  claim terminates
+
+  if @accounts.get(owner) is none { fail :no_such_component }
+  block = @store.find(target) else fail :no_such_block
+  if not @store.is_owner(block, owner.slot) { fail :not_owner }
+  if @store.is_frozen(block) { return }
+  @store.freeze(block)
+  proof ledger.totals_follow(old @store.ledger, @store.ledger, block)
 }
 
 // Keeps a block alive until the claim is released, from any address in it. The claimant is charged
@@ -302,28 +331,31 @@ pub fn ClaimHeap.read(self, keeper: Component, target: Address, size: Int) -> [u
   claim never panics
   claim terminates
 
-  @check_access(keeper, target, size)
+  _ = @check_access(keeper, target, size)
   @store.lend()[target.position..target.position + size]
 }
 
-// Returns bytes on the same terms as `read`, to change in place. So the address can't be read-only.
+// Returns bytes on the same terms as `read`, to change in place. So the address can't be read-only,
+// and the block can't be frozen.
 pub fn ClaimHeap.bytes(self, keeper: Component, target: Address, size: Int) -> edit [u8]
     fails Refusal {
-  @check_access(keeper, target, size)
-  if target.is_read_only { fail :read_only }
+  block = @check_access(keeper, target, size)
+  if target.is_read_only or @store.is_frozen(block) { fail :read_only }
   @store.lend()[target.position..target.position + size]
 }
 
-inline fn ClaimHeap.check_access(self, keeper: Component, target: Address, size: Int)
+// Returns the address's block.
+inline fn ClaimHeap.check_access(self, keeper: Component, target: Address, size: Int) -> Chunk
     fails Refusal {
   claim if succeeds {
-    @store.is_in_payload(@store.ledger.block_at(target), target.position, size)
+    result == @block_at(target) and @store.is_in_payload(result, target.position, size)
   }
 
   if @accounts.get(keeper) is none { fail :no_such_component }
   block = @store.find(target) else fail :no_such_block
   if not @store.is_keeper(block, keeper.slot) { fail :not_keeper }
   @check_reach(block, target, size)
+  block
 }
 
 inline fn ClaimHeap.check_reach(self, block: Chunk, target: Address, size: Int) fails Refusal {
@@ -550,6 +582,10 @@ spec fn ClaimHeap.price(self, target: Address) -> Int { @store.ledger.cost(@bloc
 // All the bytes of the address's block.
 spec fn ClaimHeap.contents(self, target: Address) -> [u8] { @store.contents(@block_at(target)) }
 
+spec fn ClaimHeap.is_frozen(self, target: Address) -> Bool {
+  @store.ledger.entry(@block_at(target)).is_frozen
+}
+
 // How far into its block the address is.
 spec fn ClaimHeap.offset(self, target: Address) -> Int { target.position - 32 - @block_at(target) }
 
@@ -569,7 +605,7 @@ spec fn ClaimHeap.may_read(self, keeper: Component, target: Address, size: Int) 
 }
 
 spec fn ClaimHeap.may_write(self, keeper: Component, target: Address, size: Int) -> Bool {
-  @may_read(keeper, target, size) and not target.is_read_only
+  @may_read(keeper, target, size) and not target.is_read_only and not @is_frozen(target)
 }
 
 // The description has the block's start and size, and names all of its keepers and nobody else.
@@ -612,7 +648,9 @@ spec fn ClaimHeap.is_charged(self, before: ClaimHeap, component: Component, extr
 }
 
 spec fn ClaimHeap.has_same_block(self, before: ClaimHeap, target: Address) -> Bool {
-  @block_at(target) == before.block_at(target) and @contents(target) == before.contents(target)
+  @block_at(target) == before.block_at(target)
+    and @contents(target) == before.contents(target)
+    and @is_frozen(target) == before.is_frozen(target)
 }
 
 spec fn holds_the_same(
@@ -645,7 +683,8 @@ spec fn other_blocks_are_untouched(before: ClaimHeap, after: ClaimHeap, changed:
   }
 }
 
-// Each block that's still live has the same bytes, and no stale address has come back to life.
+// Each block that's still live has the same bytes and hasn't frozen or thawed, and no stale address
+// has come back to life.
 spec fn blocks_are_intact(before: ClaimHeap, after: ClaimHeap) -> Bool {
   every target: Address {
     not after.is_live(target) or after.has_same_block(before, target)

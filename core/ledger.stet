@@ -8,7 +8,7 @@ import ./memory { Chunk, nil }
 // The owner of a block that has been freed, and that only claims keep alive.
 pub const nobody: u32 = 0xffff_ffff
 
-pub data Entry { size: u32, serial: u64, owner: u32 }
+pub data Entry { size: u32, serial: u64, owner: u32, is_frozen: Bool = false }
 
 // Blocks go by their positions, and components by their slots.
 pub spec data Ledger {
@@ -58,6 +58,10 @@ pub spec fn Ledger.with_block(self, block: Chunk, entry: Entry) -> Ledger {
 
 pub spec fn Ledger.disowned(self, block: Chunk) -> Ledger {
   @with_block(block, Entry { ..@entry(block), owner: nobody })
+}
+
+pub spec fn Ledger.frozen(self, block: Chunk) -> Ledger {
+  @with_block(block, Entry { ..@entry(block), is_frozen: true })
 }
 
 pub spec fn Ledger.with_claims(self, slot: u32, block: Chunk, count: u32) -> Ledger {
@@ -237,13 +241,14 @@ pub spec fn Ledger.spares_others(self, before: Ledger, actor: u32) -> Bool {
   }
 }
 
-// Each block was already live, with the same size and addresses.
+// Each block was already live, with the same size and addresses, and none has frozen or thawed.
 pub spec fn Ledger.has_no_new_block(self, before: Ledger) -> Bool {
   @heap_secret == before.heap_secret and every block: Chunk {
     if @has(block) {
       before.has(block)
         and @entry(block).size == before.entry(block).size
         and @entry(block).serial == before.entry(block).serial
+        and @entry(block).is_frozen == before.entry(block).is_frozen
     }
   }
 }

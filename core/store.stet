@@ -1,7 +1,7 @@
 // The blocks in the region, and who keeps each alive. It knows components only by their slots, and
 // nothing of quotas. A block's bytes follow a header:
 //
-//     tag | owner | previous holding | next holding | size | claim tree | serial number (8 bytes)
+//     tag | owner | previous holding | next holding | details | claim tree | serial (8 bytes)
 //
 // A component that has claims on a block has one record for them all:
 //
@@ -23,8 +23,13 @@ import ./size_class { granule }
 
 pub const record_size = 32
 
-const requested_size: Field = 16
+// A block's size can need all 32 bits, which would leave none for a flag. So this field has just
+// the number of bytes that pad the block out to the size in its tag, plus `frozen_flag` once it's
+// frozen.
+const details: Field = 16
 const serial_number: Field = 24
+
+const frozen_flag: u32 = granule
 
 const claimed_block: Field = 16
 const claim_count: Field = 20
@@ -155,14 +160,31 @@ inline fn write_block(edit region: Region, block: Chunk, size: u32, serial: u64)
   claim region.is_sound()
     and region.has_chunks_of(old region)
     and region.differs_only_at(old region, block)
-  claim region.words().get(block, requested_size) == size
+  claim region.words().get(block, details) == padding_for(size)
   claim region.words().get_wide(block, serial_number) == serial
   claim region.memory.payload(block) == repeated_byte(0, cost_of_size(size) - header_size)
 
-  region.set(block, requested_size, size)
+  region.set(block, details, u32(block_cost(size) - header_size - size))
   region.set(block, serial_number, u32.wrap(serial))
   region.set(block, serial_number + 4, u32(serial >> 32))
   region.zero_payload(block, u32(block_cost(size)))
+}
+
+pub fn Store.freeze(edit self, block: Chunk) {
+  proved require @is_sound() and @ledger.has(block) and not @ledger.entry(block).is_frozen
+  claim @is_sound() and identical(@ledger, (old @ledger).frozen(block))
+  claim @spares_others(old self, nobody)
+    and identical(@block_lists, old @block_lists)
+    and identical(@record_lists, old @record_lists)
+
+  proof block_is_stored(self, block)
+  @region.set(block, details, @region.get(block, details) + frozen_flag)
+  proof holdings.stay_listed(@block_lists, old @region, @region)
+  proof holdings.stay_listed(@record_lists, old @region, @region)
+  proof claim_tree.stay_in(@trees, old @region, @region)
+  @ledger = proof_only(@ledger.frozen(block))
+  proof ledger.totals_follow(old @ledger, @ledger, block)
+  proof ledger.liveness_follows(old @ledger, @ledger, block)
 }
 
 // Ends the owner's hold on a block.
@@ -509,7 +531,14 @@ pub inline fn Store.size_of(self, block: Chunk) -> Size {
   proved require @is_sound() and @ledger.has(block)
   claim result == @ledger.entry(block).size and @is_in_payload(block, block + header_size, result)
 
-  @region.get(block, requested_size)
+  @region.size_of(block) - header_size - @region.get(block, details) % frozen_flag
+}
+
+pub inline fn Store.is_frozen(self, block: Chunk) -> Bool {
+  proved require @is_sound() and @ledger.has(block)
+  claim result == @ledger.entry(block).is_frozen
+
+  @region.get(block, details) >= frozen_flag
 }
 
 pub inline fn Store.cost_of(self, block: Chunk) -> u32 {
@@ -694,9 +723,12 @@ spec fn headers_match(ledger: Ledger, trees: Forest, words: Words) -> Bool {
 
 spec fn is_block_header(words: Words, block: Chunk, entry: Entry) -> Bool {
   words.get(block, holder) == entry.owner
-    and words.get(block, requested_size) == entry.size
+    and words.get(block, details)
+      == padding_for(entry.size) + (if entry.is_frozen { frozen_flag } else { 0 })
     and words.get_wide(block, serial_number) == entry.serial
 }
+
+spec fn padding_for(size: u32) -> Int { cost_of_size(size) - header_size - size }
 
 spec fn is_record_header(words: Words, record: Chunk, key: forest.Key, ledger: Ledger) -> Bool {
   words.get(record, claimed_block) == key.block

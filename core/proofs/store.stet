@@ -26,7 +26,7 @@ spec fn Store.has_data_of(self, before: Store, changed: Chunk) -> Bool {
     if chunk != changed and (before.trees.blocks.has(chunk) or before.trees.has(chunk)) {
       identical(@payload(chunk), before.payload(chunk))
         and now.get(chunk, holder) == was.get(chunk, holder)
-        and now.get(chunk, requested_size) == was.get(chunk, requested_size)
+        and now.get(chunk, details) == was.get(chunk, details)
         and if before.trees.has(chunk) {
           now.get(chunk, claim_count) == was.get(chunk, claim_count)
         } else {
