@@ -32,6 +32,10 @@ pub data Block {
 
 pub data Claimant { id: Int, claims: Int }
 
+// What an address allows. It reaches `size` bytes from `position` on, and can change them unless
+// it's read-only or its block is frozen.
+pub data Rights { position: Int, size: Int, is_read_only: Bool, is_frozen: Bool }
+
 // Why a call was refused. A call that's refused changes nothing.
 pub table Refusal   | message: Str {
   no_such_component | "the component isn't in this heap"
@@ -417,6 +421,28 @@ pub fn ClaimHeap.narrow(self, target: Address, size: Int) -> Address fails Refus
   block = @store.find(target) else fail :no_such_block
   @check_reach(block, target, size)
   @store.with_reach(block, target, size)
+}
+
+// Says what an address allows, or returns none if it finds no block.
+pub fn ClaimHeap.rights(self, target: Address) -> Rights? {
+  claim (result is not none) == @is_live(target)
+  claim if result is some(rights) {
+    rights.position == @reach_start(target)
+      and rights.position + rights.size == @reach_end(target)
+      and rights.is_read_only == target.is_read_only
+      and rights.is_frozen == @is_frozen(target)
+  }
+
+  claim never panics
+
+  block = try @store.find(target)
+  (start, end) = @store.reach_of(block, target)
+  Rights {
+    position: start,
+    size: end - start,
+    is_read_only: target.is_read_only,
+    is_frozen: @store.is_frozen(block),
+  }
 }
 
 // Says who keeps the block at an address alive, or returns none if there's no such block. The

@@ -1,5 +1,5 @@
 // Loans with limits, as a user of the package sees them.
-import claimheap { Address, ClaimHeap, Component }
+import claimheap { Address, ClaimHeap, Component, Rights }
 
 type Device { heap: ClaimHeap, camera: Component, encoder: Component, frame: Address }
 
@@ -83,6 +83,8 @@ test "narrowing never widens an address, or lets it write" {
   expect heap.narrow(view.plus(-1041), -1) fails :no_such_block
 
   tail = heap.narrow(view, 60)
+  expect heap.rights(tail)
+    == Rights { position: frame.position + 1040, size: 60, is_read_only: true, is_frozen: false }
   expect heap.write(camera, tail, List.filled(61, u8(1))) fails :out_of_bounds
   expect heap.write(camera, tail, List.filled(60, u8(1))) fails :read_only
   expect heap.narrow(tail.plus(-1), 1) fails :out_of_bounds
@@ -130,6 +132,8 @@ test "a frozen block is read-only for everyone, and outlasts its owner" {
   heap.remove_component(camera)
   expect heap.read(encoder, frame.plus(1000), 7).utf8() == "a heron"
   expect heap.write(encoder, frame, "x") fails :read_only
+  expect heap.rights(frame)
+    == Rights { position: frame.position, size: 4000, is_read_only: false, is_frozen: true }
 }
 
 test "a freeze is refused for the same reasons as a free" {
@@ -149,12 +153,13 @@ test "a new block in a frozen block's memory isn't frozen" {
   heap.freeze(camera, window)
   heap.free(camera, window)
   fresh = heap.allocate(camera, 4000)
-  expect fresh.position == frame.position
+  expect fresh.position == frame.position and heap.rights(fresh)?.is_frozen == false
   expect heap.read(camera, fresh, 4000) == List.filled(4000, u8(0))
   expect heap.write(camera, fresh, "x") succeeds
   expect heap.read(camera, window, 1) fails :no_such_block
   expect heap.narrow(window, 1) fails :no_such_block
   expect heap.freeze(camera, window) fails :no_such_block
+  expect heap.rights(window) is none
 }
 
 test "an empty block can be narrowed and frozen" {
@@ -176,4 +181,12 @@ test "freezing keeps a block's size, whatever its padding" {
   expect heap.block(block)?.size == size
   expect heap.bytes(camera, block, size) fails :read_only
   expect heap.bytes(camera, block, size + 1) fails :out_of_bounds
+}
+
+test "an address has the same rights from anywhere in its block, and none from outside it" {
+  Device { heap, frame, .. } = new_device()
+  window = heap.narrow(frame.plus(1000), 100)
+  expect heap.rights(window.plus(each(-1000, 0, 100, 2999)))
+    == Rights { position: window.position, size: 100, is_read_only: false, is_frozen: false }
+  for offset in [-1001, 3000] { expect heap.rights(window.plus(offset)) is none }
 }
