@@ -1,12 +1,24 @@
 // Runs the heap beside a plain model that's written from SPEC.md and README.md. The model keeps no
 // totals, and works out every charge and every block's life from who holds what.
-import claimheap { Address, Block, Claimant, ClaimHeap, Component, Refusal }
+import claimheap { Address, Block, Claimant, ClaimHeap, Component, Refusal, Rights }
 import random
 
 data Member { handle: Component, quota: Int, is_removed: Bool = false }
 
+// An address at its buffer's start, which should reach the offsets from `first` up to `end`.
+data Loan { start: Address, first: Int, end: Int, is_read_only: Bool = false }
+
+fn Loan.covers(self, offset: Int, size: Int) -> Bool { @first <= offset and offset + size <= @end }
+
 // `claims` has a member's id once for each of its claims.
-data Buffer { start: Address, bytes: List<u8>, owner: Int?, claims: List<Int> = [] }
+data Buffer {
+  start: Address,
+  bytes: List<u8>,
+  owner: Int?,
+  loans: List<Loan>,
+  claims: List<Int> = [],
+  is_frozen: Bool = false,
+}
 
 fn Buffer.is_live(self) -> Bool { @owner is not none or not @claims.is_empty() }
 
@@ -22,6 +34,7 @@ fn footprint(size: Int) -> Int { 32 + (size + 15) / 16 * 16 }
 type World {
   heap: ClaimHeap,
   capacity: Int,
+  uses_limits: Bool,
   members: List<Member> = [],
   buffers: List<Buffer> = [],
 }
@@ -75,22 +88,34 @@ fn World.allocate(edit self, member: Member, size: Int) {
       start: address,
       bytes: List.filled(size, u8(0)),
       owner: member.handle.id,
+      loans: [Loan { start: address, first: 0, end: size }],
     })
   }
 }
 
-type Action = claim | release | free | write
+type Action = claim | release | free | write | read | freeze
 
-fn World.act(edit self, action: Action, member: Member, number: Int, offset: Int, fill: u8) {
+fn World.act(
+  edit self,
+  action: Action,
+  member: Member,
+  number: Int,
+  loan: Loan,
+  offset: Int,
+  fill: u8,
+) {
   id = member.handle.id
   var buffer = copy @buffers[number]
-  address = buffer.start.plus(offset)
+  address = loan.start.plus(offset)
   source = List.filled(Int(fill) % 40, fill)
+  var seen = List<u8>()
   refusal = refusal_of(() => match action {
     :claim => @heap.claim(member.handle, address)
     :release => @heap.release(member.handle, address)
     :free => @heap.free(member.handle, address)
     :write => @heap.write(member.handle, address, source)
+    :read => { seen = copy @heap.read(member.handle, address, source.size) }
+    :freeze => @heap.freeze(member.handle, address)
   })
 
   if member.is_removed or not buffer.is_found_at(offset) {
@@ -119,10 +144,18 @@ fn World.act(edit self, action: Action, member: Member, number: Int, offset: Int
       expect refusal == if buffer.owner == id { none } else { :not_owner }
       if refusal is none { buffer.owner = none }
     }
-    :write => if not buffer.is_kept_by(id) {
+    :freeze => {
+      expect refusal == if buffer.owner == id { none } else { :not_owner }
+      if refusal is none { buffer.is_frozen = true }
+    }
+    :read | :write => if not buffer.is_kept_by(id) {
       expect refusal == :not_keeper
-    } else if offset + source.size > buffer.bytes.size {
+    } else if not loan.covers(offset, source.size) {
       expect refusal == :out_of_bounds
+    } else if action == :read {
+      expect refusal is none and seen == buffer.bytes[offset..offset + source.size]
+    } else if loan.is_read_only or buffer.is_frozen {
+      expect refusal == :read_only
     } else {
       expect refusal is none
       buffer.bytes[offset..offset + source.size].copy_from(source)
@@ -130,6 +163,27 @@ fn World.act(edit self, action: Action, member: Member, number: Int, offset: Int
   }
 
   @buffers[number] = buffer
+}
+
+fn World.narrow(edit self, number: Int, loan: Loan, offset: Int, size: Int) {
+  var narrowed: Address? = none
+  refusal = refusal_of(() => { narrowed = @heap.narrow(loan.start.plus(offset), size) })
+  if not @buffers[number].is_found_at(offset) {
+    expect refusal == :no_such_block
+  } else if size < 0 {
+    expect refusal == :negative_size
+  } else {
+    expect refusal == if loan.covers(offset, size) { none } else { :out_of_bounds }
+  }
+
+  if narrowed is some(address) {
+    @buffers[number].loans.push(Loan {
+      ..loan,
+      start: address.plus(-offset),
+      first: offset,
+      end: offset + size,
+    })
+  }
 }
 
 fn World.remove(edit self, number: Int) {
@@ -151,12 +205,25 @@ fn Buffer.described(self) -> Block {
   Block { start: @start, size: @bytes.size, owner: @owner, claimants }
 }
 
+fn World.expect_limits(self, buffer: Buffer, loan: Loan) {
+  rights = Rights {
+    position: buffer.start.position + loan.first,
+    size: loan.end - loan.first,
+    is_read_only: loan.is_read_only,
+    is_frozen: buffer.is_frozen,
+  }
+
+  expect @heap.rights(loan.start) == if buffer.is_live() { rights } else { none }
+  expect @heap.block(loan.start)?.start == if buffer.is_live() { loan.start } else { none }
+}
+
 fn World.expect_agreement(self) {
   live = @buffers.filter(buffer => buffer.is_live()).sorted_by(buffer => buffer.start.position)
   expect @heap.blocks() == live.map(buffer => buffer.described())
   expect @heap.free_bytes() == @capacity - @chunks().sum()
   for buffer in @buffers {
     expect (@heap.block(buffer.start) is not none) == buffer.is_live()
+    for loan in buffer.loans { @expect_limits(buffer, loan) }
   }
 
   for member in @members {
@@ -164,7 +231,13 @@ fn World.expect_agreement(self) {
     expect charge == if member.is_removed { none } else { @charge(member.handle.id) }
     for buffer in live {
       if buffer.is_kept_by(member.handle.id) {
-        expect @heap.bytes(member.handle, buffer.start, buffer.bytes.size) == buffer.bytes
+        size = buffer.bytes.size
+        expect @heap.read(member.handle, buffer.start, size) == buffer.bytes
+        if buffer.is_frozen {
+          expect @heap.bytes(member.handle, buffer.start, size) fails :read_only
+        } else {
+          expect @heap.bytes(member.handle, buffer.start, size) == buffer.bytes
+        }
       }
     }
   }
@@ -190,17 +263,58 @@ fn World.take_step(edit self, edit rng: random.Rng) {
     @add_member(edit rng)
   } else if roll < 25 or @buffers.is_empty() {
     @allocate(member, rng.below(if rng.chance(0.7) { 50 } else { 3000 }))
+  } else if @uses_limits {
+    @use_loan(edit rng, member)
   } else {
     number = pick(edit rng, @buffers.size)
     offset = rng.below(@buffers[number].bytes.size + 3) - 1
-    @act(Action.all[rng.below(4)], member, number, offset, u8(rng.below(256)))
+    @act(
+      Action.all[rng.below(4)],
+      member,
+      number,
+      @buffers[number].loans[0],
+      offset,
+      u8(rng.below(256)),
+    )
+  }
+}
+
+// Acts through one of a buffer's addresses, or makes another from it, mostly in or near its reach.
+fn World.use_loan(edit self, edit rng: random.Rng, member: Member) {
+  number = pick(edit rng, @buffers.size)
+  loan = copy @buffers[number].loans[pick(edit rng, @buffers[number].loans.size)]
+  offset = if rng.chance(0.8) {
+    rng.between(loan.first - 1, loan.end + 1)
+  } else {
+    rng.between(-1, @buffers[number].bytes.size + 1)
+  }
+
+  match rng.below(10) {
+    0 => @buffers[number].loans.push(Loan {
+      ..loan,
+      start: loan.start.read_only(),
+      is_read_only: true,
+    })
+    1 | 2 => @narrow(number, loan, offset, rng.between(-1, max(loan.end - offset, 0) + 1))
+    else =>
+      @act(Action.all[rng.below(Action.all.size)], member, number, loan, offset, u8(rng.below(256)))
   }
 }
 
 test "the heap agrees with a plain model, and ends up whole" (seed: u32, is_tight: Bool) {
   set_time_limit(120s)
+  run_beside_model(seed, is_tight, uses_limits: false)
+}
+
+test "it also agrees when addresses are limited and blocks are frozen" (seed: u32, is_tight: Bool) {
+  set_time_limit(120s)
+  run_beside_model(seed, is_tight, uses_limits: true)
+}
+
+fn run_beside_model(seed: u32, is_tight: Bool, uses_limits: Bool) {
   capacity = if is_tight { 2048 } else { 1 << 18 }
-  var rng = random.new(seed), world = World { heap: ClaimHeap.new(capacity, secret: 7), capacity }
+  var rng = random.new(seed)
+  var world = World { heap: ClaimHeap.new(capacity, secret: 7), capacity, uses_limits }
   for _ in 0..4 { world.add_member(edit rng) }
   for _ in 0..250 {
     world.take_step(edit rng)

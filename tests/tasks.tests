@@ -3,7 +3,18 @@ import claimheap { Address, ClaimHeap, Component, Refusal }
 import sim
 import tasks
 
-shared port Device = Host { add, remove, publish, claim, text, release, free_bytes }
+shared port Device = Host {
+  add,
+  remove,
+  publish,
+  claim,
+  text,
+  write,
+  freeze,
+  frozen_text,
+  release,
+  free_bytes,
+}
 
 type Host { heap: ClaimHeap }
 
@@ -21,6 +32,16 @@ fn Host.claim(edit self, plugin: Component, at: Address) fails Refusal { @heap.c
 
 fn Host.text(self, plugin: Component, at: Address) -> Text fails Refusal {
   @heap.bytes(plugin, at, 3).utf8_lossy()
+}
+
+fn Host.write(edit self, plugin: Component, at: Address, text: Str) fails Refusal {
+  @heap.write(plugin, at, text)
+}
+
+fn Host.freeze(edit self, plugin: Component, at: Address) fails Refusal { @heap.freeze(plugin, at) }
+
+fn Host.frozen_text(self, plugin: Component, at: Address) -> Text? fails Refusal {
+  if (try @heap.rights(at)).is_frozen { @heap.read(plugin, at, 5).utf8_lossy() } else { none }
 }
 
 fn Host.release(edit self, plugin: Component, at: Address) fails Refusal {
@@ -54,4 +75,32 @@ test "a claim that races with the owner's removal is either refused or keeps the
   })
 
   expect Device.free_bytes() == 1024
+}
+
+// Writes one byte of a message, and returns whether that was allowed.
+fn scribble(target: Address) -> Bool {
+  plugin = Device.add()
+  Device.claim(plugin, target)
+  pause()
+  Device.write(plugin, target, "#") catch :read_only { return false }
+  true
+}
+
+test "a write that races with a freeze either lands before it or is refused"
+    with Device = Host { heap: ClaimHeap.new(1024, secret: 7) } {
+  owner = Device.add()
+  message = Device.publish(owner)
+  simulate(only: [], () => {
+    (checked, landed) = tasks.all(
+      () => {
+        pause()
+        Device.freeze(owner, message)
+        Device.frozen_text(owner, message)
+      },
+      () => tasks.map_index(5, offset => scribble(message.plus(offset))),
+    )
+
+    expect Device.frozen_text(owner, message) == checked
+    expect (try checked).bytes.map(byte => byte == '#') == landed
+  })
 }
