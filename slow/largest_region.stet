@@ -1,6 +1,6 @@
 // Runs every call at the top of the largest region, where 32-bit positions could overflow. It needs
 // over 4 GiB of memory, so it's run by hand.
-import claimheap { ClaimHeap, block_cost, record_cost }
+import claimheap { ClaimHeap, Rights, block_cost, record_cost }
 
 const capacity = (1 << 32) - 32
 
@@ -15,6 +15,15 @@ fn main() {
 
   whole = heap.allocate(owner, capacity - 32)
   heap.write(owner, whole.plus(capacity - 35), "end")
+  tail = heap.narrow(whole.plus(capacity - 35), 3).read_only()
+  head = heap.narrow(whole, 1)
+  check(heap.narrow(whole, capacity - 32) == whole, "a reach can be as large as a block")
+  check(heap.rights(head)?.size == 1, "a reach can leave out nearly all of a block")
+  heap.freeze(owner, head)
+  rights = Rights { position: tail.position, size: 3, is_read_only: true, is_frozen: true }
+  check(heap.rights(tail) == rights, "a reach can be at the top of the region")
+  check(heap.read(owner, tail, 3).utf8() == "end", "a frozen block keeps its bytes")
+  check(heap.read(owner, whole, capacity - 32).size == capacity - 32, "it keeps its size")
   heap.free(owner, whole.plus(capacity - 33))
 
   // Two blocks and their records fill the region exactly.
