@@ -16,14 +16,14 @@ fn main() {
 
   heap.claim(encoder, pixels)    // The encoder now pays for the whole block, and for a record.
   heap.remove_component(camera)  // The block lives on.
-  Console.print(heap.bytes(encoder, pixels, 7).utf8_lossy())
+  Console.print(heap.read(encoder, pixels, 7).utf8_lossy())
   heap.release(encoder, pixels)  // Now it's gone.
 }
 ```
 
 demo/main.stet is a longer example, which `stet run demo/main.stet` runs.
 
-Your program is the *host*. It keeps the heap, and passes the right `Component` for whichever plug-in is calling. Plug-ins pass each other `Address` values. An address gives the right to claim its whole block, and can't be forged without the heap's secret. Once its block is gone, it finds nothing, even if the memory has been reused. Draw a new random secret for each heap, as above, and keep it private: heaps with the same secret accept each other's handles and addresses.
+Your program is the *host*. It keeps the heap, and passes the right `Component` for whichever plug-in is calling. Plug-ins pass each other `Address` values. An address gives the right to claim its whole block, and to use as much of it as its limits allow. It can't be forged without the heap's secret. Once its block is gone, it finds nothing, even if the memory has been reused. Draw a new random secret for each heap, as above, and keep it private: heaps with the same secret accept each other's handles and addresses.
 
 | On behalf of a component | What it does |
 |-|-|
@@ -31,9 +31,13 @@ Your program is the *host*. It keeps the heap, and passes the right `Component` 
 | `free(owner, address)` | Lets go of a block as its owner. |
 | `claim(claimant, address)` | Keeps the block alive. |
 | `release(claimant, address)` | Undoes one claim. |
-| `bytes(keeper, address, size)` | Returns bytes to read or change in place, if the component owns the block or has a claim on it. |
-| `write(keeper, address, source)` | Copies bytes in, on the same terms. |
-| `block(address)` | Says who keeps the block alive: its owner if it has one, and its claimants, by `id`. |
+| `read(keeper, address, size)` | Returns bytes to read without a copy, if the component owns the block or has a claim on it, and they're in the address's reach. |
+| `bytes(keeper, address, size)` | Returns them to change in place, unless the address is read-only or the block is frozen. |
+| `write(keeper, address, source)` | Copies bytes in, on the same terms as `bytes`. |
+| `narrow(address, size)` | Returns an address that reaches just `size` bytes from there on. `address.read_only()` gives one that can't change any. |
+| `freeze(owner, address)` | Makes the block read-only for everyone, for as long as it lives. |
+| `rights(address)` | Gives the `position` and `size` of its reach, `is_read_only` and `is_frozen`. |
+| `block(address)` | Says who keeps the block alive: its owner if it has one, and its claimants, by `id`. The `start` that it gives has the address's limits. |
 | `usage(component)` | Returns its quota and its charge. |
 
 | For the host alone | What it does |
@@ -41,11 +45,38 @@ Your program is the *host*. It keeps the heap, and passes the right `Component` 
 | `ClaimHeap.new(capacity, secret)` | Makes a region of up to 4 GiB less 32 bytes. |
 | `add_component(quota)` | Adds a component. A quota is a ceiling, and sets no memory aside. |
 | `remove_component(component)` | Frees its blocks and releases its claims. |
-| `blocks()` | Says who keeps each block alive. |
-| `address_at(position)` | Makes an address from a bare number anywhere in a live block. |
+| `blocks()` | Says who keeps each block alive, by addresses with no limits. |
+| `address_at(position)` | Makes an address with no limits from a bare number anywhere in a live block. So don't call it on a plug-in's word. |
 | `free_bytes()` | Says how much of the region is unused. |
 
 A call that can't be allowed fails with a `Refusal`, such as `:over_quota`, `:no_room` or `:no_such_block`.
+
+## Limited loans
+An owner can lend part of a block, lend it read-only, or freeze it so that even the owner can't change what a borrower has checked.
+
+```stet
+import local/claimheap { ClaimHeap }
+
+fn main() {
+  var heap = ClaimHeap.new(64 * 1024, secret: Random.below(Int.max_value()))
+  camera = heap.add_component(quota: 8192)
+  encoder = heap.add_component(quota: 8192)
+  frame = heap.allocate(camera, 4000)
+  heap.write(camera, frame.plus(1000), "a heron")
+
+  loan = heap.narrow(frame.plus(1000), 100).read_only()
+  heap.claim(encoder, loan)
+  Console.print(heap.read(encoder, loan, 7).utf8_lossy())                    // a heron
+  heap.write(encoder, loan, "a crane") catch e { Console.print(e.name) }     // read_only
+  _ = heap.read(encoder, loan.plus(-1), 1) catch e { Console.print(e.name) } // out_of_bounds
+
+  // The camera's own address can still write, until it freezes the block.
+  heap.freeze(camera, frame)
+  if heap.rights(loan)?.is_frozen == true { Console.print("It can't change now.") }
+}
+```
+
+Limits belong to the address, so they bind whoever uses it, and stay with it when it's moved. They govern bytes alone: a claim through a limited address still keeps the whole block, and pays for all of it. Use `read` for a read-only address or a frozen block, since `bytes` refuses those even if you only mean to look.
 
 ## Charges
 A component pays once for each block that it keeps alive, as owner, claimant or both. That's `block_cost(size)`: the size rounded up to 16, plus 32. It also pays `record_cost`, 32 bytes, for each block that it has claims on. Keepers don't split a block's cost, so nobody's charge rises when another lets go.
@@ -59,12 +90,12 @@ These are from bench/main.stet (`stet build bench/main.stet -o tmp/bench && tmp/
 
 | | 1,000 blocks | 1,000,000 blocks |
 |-|-:|-:|
-| Free, then allocate | 90 ns | 490 ns |
-| Claim, then release | 45 ns | 540 ns |
-| Write 8 bytes | 6 ns | 75 ns |
-| Remove a component that was just active, for each holding | 15 ns | 20 ns |
+| Free, then allocate | 60 ns | 540 ns |
+| Claim, then release | 30 ns | 540 ns |
+| Write 8 bytes | 6 ns | 100 ns |
+| Remove a component that was just active, for each holding | 10 ns | 15 ns |
 
-With 100,000 other claimants on a block, a claim and a release take 190 ns.
+With 100,000 other claimants on a block, a claim and a release take 110 ns.
 
 ## What's proved
 These hold in every state that a heap can reach, whatever the components pass in or write. The proofs go down to the bytes of the region, and cover the allocator, the index and the claim records.
@@ -72,10 +103,12 @@ These hold in every state that a heap can reach, whatever the components pass in
 - **Lifetimes.** A block is live exactly while its owner or a claimant keeps it. A new block is all zeros. After that, only a write to that block changes its bytes.
 - **Nobody can harm another's holdings.** No call for one component, even its removal, changes which blocks another owns, how many claims it has on each, its charge or its quota. Nor does adding a component.
 - **Charges.** A component's charge is always the cost of the blocks that it keeps, plus a record for each block that it has claims on, and is never past its quota.
-- **What each call does.** `free` succeeds exactly for the owner, and `release` exactly for a claimant. `claim` adds one claim and `release` takes one away. Each changes the caller's charge as described under Charges, for an owner's claim on its own block and for a repeated claim too, and leaves every other block alone.
-- **Refusals.** An allocation or a claim is refused for its quota exactly when it doesn't fit. A valid one is otherwise refused only if no gap is large enough, or at the limit on repeated claims. A refused `allocate`, `free`, `claim`, `release`, `write` or `remove_component` changes nothing. These six always end, and the compiler checks that they take no memory from the system.
+- **What each call does.** `free` and `freeze` succeed exactly for the owner, and `release` exactly for a claimant. `claim` adds one claim and `release` takes one away. `free`, `claim` and `release` each change the caller's charge as described under Charges, for an owner's claim on its own block and for a repeated claim too, and leave every other block alone.
+- **Refusals.** An allocation or a claim is refused for its quota exactly when it doesn't fit. A valid one is otherwise refused only if no gap is large enough, or at the limit on repeated claims. A refused `allocate`, `free`, `claim`, `release`, `write`, `freeze` or `remove_component` changes nothing. These seven, `read` and `narrow` always end, and the compiler checks that they take no memory from the system.
 - **Removal.** Afterward the component holds nothing, its handle never works again, and the live blocks are just those that others keep. No memory leaks: `free_bytes` is always the capacity less the live blocks and their records.
-- **Bytes.** `bytes` and `write` succeed exactly when the address is in a block that the caller keeps, and the range ends inside it. `bytes` gives just that range, and `write` changes just that range. Nothing that's stored through `bytes` can damage the heap's records.
+- **Bytes.** `read` succeeds exactly when the address is in a block that the caller keeps, and the range is inside both the block and the address's reach. `bytes` and `write` also need an address that isn't read-only and a block that isn't frozen. `read` and `bytes` give just that range, and `write` changes just that range. Nothing that's stored through `bytes` can damage the heap's records.
+- **Limits.** `narrow` succeeds exactly when the range is inside the present reach, and its result reaches just that range. No address from `plus`, `read_only`, `narrow` or `block` lets anyone read or change a byte that the original didn't, wherever it's moved. A limited address finds the same block as its original, so it claims, releases and frees just as that would. Addresses from `allocate`, `blocks` and `address_at` have no limits. `rights` answers exactly for an address that finds a block, with the limits that the other calls enforce.
+- **Freezing.** A frozen block stays frozen, with the same bytes, for as long as it lives. Only `freeze` freezes a block, and a new one isn't frozen. It changes no other block, and nobody's bytes, holdings or charge. Doing it again changes nothing.
 - **Addresses.** An address anywhere in a live block finds it, and `plus` moves one by just its offset. No call but `allocate` makes an address find a block that it didn't find before. Each new block takes the next 64-bit serial number, so that can't happen to a stale address until 2^64 more blocks have been made.
 - **Other heaps.** No address or handle works in two heaps whose secrets differ.
 - **Who keeps a block.** `block` and `blocks` name the owner and every claimant, with its number of claims, and nobody else. `blocks` has every live block.
@@ -88,5 +121,7 @@ The claims are in claimheap.stet and proved.stet. They're worded in terms of cor
 ## What's only tested
 - That removal takes time proportional to a component's own holdings. test/removal_time.stet compares 100 holdings with 20,000, of each kind, and an empty heap with one that has two million others. The rest of what Speed says is measured or tested too.
 - Which `Refusal` a call fails with, apart from `:over_quota`, and that `block` and `blocks` are in order and list nothing twice. tests/model.tests checks these against a separate model on random steps, along with most of what's proved.
+- That a program can't change bytes through `read`, or edit an address's limits. The compiler refuses those, which test/misuse.sh checks.
+- That two addresses at one position in a block are equal just when their limits are, however they were narrowed (tests/limits.tests).
 - That `add_component` doesn't panic. It does so on purpose at the limit of 4,294,967,295 components at once, which no test reaches.
-- Claims that race with their owner's removal (tests/tasks.tests), and the built code on the largest region (slow/largest_region.stet, which is run by hand).
+- Claims that race with their owner's removal and writes that race with a freeze (tests/tasks.tests), and the built code on the largest region (slow/largest_region.stet, which is run by hand).
