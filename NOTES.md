@@ -1,11 +1,16 @@
 # Notes
 
 ## Open questions
-None.
+1. Should an owner be able to trim a block that another component has claimed? The ticket on trimming
+   lists no such refusal, but the trim would take bytes from a borrower in mid-use, against rule 1.
+   So it's refused as `:claimed`. The owner's own claims don't stop it, since it harms nobody else.
+2. Should an owner be able to trim a frozen block? That ticket lists no such refusal either, but the
+   trim would change what a borrower has checked, against rule 10. So it's refused as `:read_only`.
 
 ## Rules that must always hold
 1. A block lives, with its bytes intact, until its owner and every claimant have let go. Then its
-   memory can be used again.
+   memory can be used again. An owner can let go of the end by a trim, but not of bytes that another
+   component has claimed.
 2. Nothing that another component does, even being removed, raises my charge or cancels my claims.
 3. I'm charged for just the blocks that I keep alive and my claim records, and never past my quota.
    A claim is refused if the block and its record wouldn't fit, and a refusal changes nothing.
@@ -20,6 +25,8 @@ None.
    didn't allow, or gives it an address that does.
 10. A frozen block's bytes never change for as long as it lives.
 11. Limits and freezing never change who keeps a block alive, or anyone's charge.
+12. A trim leaves the bytes up to the new size where they were, unchanged.
+13. A trim loses no memory: the region's unused bytes rise by just as much as the block's cost falls.
 
 ## Other rules
 - A quota is a ceiling, and sets no memory aside. So a call that's within its quota can be refused
@@ -48,16 +55,29 @@ None.
   even for no bytes.
 - A range of no bytes is in the reach from its first position to just past its last byte, so long as
   the address still finds its block.
-- `:out_of_bounds` keeps its message, "the bytes run past the end of the block", even when it's only
-  the reach that they leave, since programs that use no limits must get the answers that they did.
+- The message of `:out_of_bounds` is "the bytes aren't all inside the block and the address's reach".
 - Limits belong to the address. They bind even the owner, stay with it when it's moved, and cost no
   quota and no room. Addresses with different limits are unequal. One that's narrowed to the reach
   that it already had is equal to the original.
 - Limits govern bytes alone. From anywhere in its block, a limited address can claim, release, free,
-  freeze or ask. A claim keeps the whole block, and any address in the block can release it.
+  trim, freeze or ask. A claim keeps the whole block, and any address in the block can release it.
 - `block` gives the block's start with the limits of the address that was asked about. The addresses
   from `allocate`, `blocks` and `address_at` have no limits.
 - Freezing is refused for the same reasons as a free. It works while others have claims, binds every
   address, and outlasts the owner. Doing it again changes nothing. A new block is never frozen.
 - Anyone can ask for an address's reach, whether it's read-only and whether its block is frozen.
   Freezing doesn't make an address count as read-only. One that finds no block gets no answer.
+
+### Trimming
+- The new size is counted from the block's start, and may be 0 or the present size. A trim needs no
+  spare quota or room. The block then has that size in every answer, and costs what a new block of
+  that size would. The memory that's saved can be used again at once.
+- A trim is refused, in this order, for the same reasons as a free, as `:negative_size`, or as
+  `:out_of_bounds` if the size is more than the block has. After those, one that would cut off any
+  byte is refused as `:read_only` if the block is frozen, or as `:claimed` if another component has a
+  claim on it. A trim to the present size changes nothing, so those two never refuse it.
+- An address whose position was cut off finds nothing until it's moved back into the block.
+- An address with no limits still has none after a trim. A narrowed one keeps the part of its reach
+  that's left, and if none is, it reaches no bytes, at the block's new end. A reach that had no bytes
+  stays where it was, unless that's past the new end.
+- Two addresses whose reaches become the same by a trim needn't be equal.
