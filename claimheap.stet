@@ -47,7 +47,7 @@ pub table Refusal   | message: Str {
   not_claimed       | "the component has no claim on the block"
   too_many_claims   | "the component already has 4,294,967,295 claims on the block"
   not_keeper        | "the component neither owns the block nor has a claim on it"
-  out_of_bounds     | "the bytes run past the end of the block"
+  out_of_bounds     | "the bytes aren't all inside the block and the address's reach"
   read_only         | "the address is read-only, or its block is frozen"
 }
 

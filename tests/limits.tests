@@ -190,3 +190,10 @@ test "an address has the same rights from anywhere in its block, and none from o
     == Rights { position: window.position, size: 100, is_read_only: false, is_frozen: false }
   for offset in [-1001, 3000] { expect heap.rights(window.plus(offset)) is none }
 }
+
+test "the message for a range that leaves only the reach doesn't blame the block alone" {
+  Device { heap, camera, frame, .. } = new_device()
+  var message = ""
+  _ = heap.read(camera, heap.narrow(frame, 10), 11) catch refusal { message = "{refusal}" }
+  expect message == "the bytes aren't all inside the block and the address's reach"
+}
