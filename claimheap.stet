@@ -373,8 +373,7 @@ inline fn ClaimHeap.check_reach(self, block: Chunk, target: Address, size: Int) 
   claim succeeds == @reaches(target, size)
 
   if size < 0 { fail :negative_size }
-  (start, end) = @store.reach_of(block, target)
-  if target.position < start or size > end - target.position { fail :out_of_bounds }
+  if not @store.is_in_reach(block, target, size) { fail :out_of_bounds }
 }
 
 // Copies bytes in, on the same terms as `bytes`.

@@ -160,11 +160,11 @@ pub spec fn Ledger.block_at(self, target: Address) -> Chunk {
 // The first position that a live address reaches, and the one just past its last.
 
 pub spec fn Ledger.reach_start(self, target: Address) -> Int {
-  @block_at(target) + 32 + target.low_margin
+  @block_at(target) + 32 + min(target.low_limit, @entry(@block_at(target)).size)
 }
 
 pub spec fn Ledger.reach_end(self, target: Address) -> Int {
-  @block_at(target) + 32 + @entry(@block_at(target)).size - target.high_margin
+  @block_at(target) + 32 + min(target.high_limit, @entry(@block_at(target)).size)
 }
 
 // No two blocks overlap.

@@ -511,7 +511,22 @@ pub inline fn Store.reach_of(self, block: Chunk, target: Address) -> (Int, Int) 
   claim result.0 == @ledger.reach_start(target) and result.1 == @ledger.reach_end(target)
 
   start = Int(block) + header_size
-  (start + target.low_margin, start + @size_of(block) - target.high_margin)
+  size = @size_of(block)
+  (start + min(Int(target.low_limit), size), start + min(Int(target.high_limit), size))
+}
+
+// Says whether an address reaches `size` bytes from its position on. Every read and write asks, and
+// comparing with each limit in turn is faster than working out the reach.
+pub inline fn Store.is_in_reach(self, block: Chunk, target: Address, size: Int) -> Bool {
+  proved require @is_sound() and @ledger.leads_to(target, block) and size >= 0
+  claim result
+    == (@ledger.reach_start(target) <= target.position <= @ledger.reach_end(target) - size)
+
+  offset = target.position - header_size - block
+  if size > @size_of(block) - offset or size > target.high_limit - offset { return false }
+
+  // An empty block has just one position, and every reach is there.
+  offset >= target.low_limit or @size_of(block) == 0
 }
 
 // Returns the same address, reaching just `size` bytes of its block from its position on.
@@ -523,8 +538,10 @@ pub fn Store.with_reach(self, block: Chunk, target: Address, size: Size) -> Addr
   claim @ledger.reach_start(result) == target.position
     and @ledger.reach_end(result) == target.position + size
 
+  // An address that's narrowed to the reach that it already has stays equal to the original.
+  if @reach_of(block, target) == (target.position, target.position + size) { return target }
   offset = target.position - header_size - block
-  target.with_margins(u32(offset), u32(@size_of(block) - offset - size))
+  target.with_limits(u32(offset), u32(offset + size))
 }
 
 pub inline fn Store.size_of(self, block: Chunk) -> Size {

@@ -32,6 +32,6 @@ expect_error immutable 'heap.read(owner, block, 5)[0] = 1'
 expect_error edit-exact 'heap.read(owner, block, 5).fill(1)'
 expect_error not-a-place 'edit seen = heap.read(owner, block, 5)'
 expect_error private-field 'var view = block.read_only(); view.is_read_only = false'
-expect_error private-field 'var window = heap.narrow(block, 1); window.high_margin = 0'
-expect_error not-public '_ = heap.narrow(block, 1).with_margins(0, 0)'
+expect_error private-field 'var window = heap.narrow(block, 1); window.high_limit = 5'
+expect_error not-public '_ = heap.narrow(block, 1).with_limits(0, 5)'
 expect_error private-field '_ = claimheap.Address { ..block.read_only(), is_read_only: false }'
