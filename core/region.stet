@@ -132,6 +132,21 @@ pub fn Region.release(edit self, chunk: Chunk) {
   @free_bytes += size
 }
 
+// Cuts a chunk down to this size. The rest becomes a gap, merged with any that follows.
+pub fn Region.shrink(edit self, chunk: Chunk, size: u32) {
+  spec saved = (old self).reserved(chunk) - size
+  proved require @is_sound() and header_size <= size <= @reserved(chunk) and size % granule == 0
+  claim @is_sound() and @is_cut_from(old self, chunk, size)
+  claim @free_bytes == old @free_bytes + saved and (saved == 0 or @has_room_for(saved))
+
+  old_size = @size_of(chunk)
+  if size == old_size { return }
+  @open_tail(chunk, size)
+  end = @widen_up(chunk + size, chunk + old_size)
+  @close_with_gap(chunk + size, end)
+  @free_bytes += old_size - size
+}
+
 // A split or a merge opens a hole in the row of chunks, moves the hole's edges and then closes it.
 
 // Returns where the hole ends.
@@ -153,6 +168,18 @@ inline fn Region.open_chunk(edit self, chunk: Chunk) {
   claim @reserved(chunk) == 0 and @differs_only_at(old self, chunk)
 
   @memory.remove_used(chunk)
+}
+
+// Opens a hole where the chunk had more than `size` bytes.
+inline fn Region.open_tail(edit self, chunk: Chunk, size: u32) {
+  proved require @is_sound() and header_size <= size < @reserved(chunk) and size % granule == 0
+  claim @has_hole(chunk +% size, chunk +% (old self).reserved(chunk))
+  claim not @layout().gap_before.has(chunk +% size) and @is_cut_from(old self, chunk, size)
+  claim @layout().gap_bytes() == @free_bytes and @free_bytes == old @free_bytes
+
+  flag = @memory.get(chunk, tag) & follows_gap
+  @memory.shrink_used(chunk, size)
+  @memory.set(chunk, tag, size + flag)
 }
 
 // Takes in any gap that follows the hole, and returns where the hole then ends. The chunk after a
@@ -215,6 +242,7 @@ inline fn Region.close_with_gap(edit self, start: Chunk, end: Chunk) {
   proved require @has_lone_hole(start, end) and start < end
   claim @is_whole() and @has_reserved_chunks_of(old self)
   claim @layout().gap_bytes() == (old self).layout().gap_bytes() + end - start
+  claim @layout().is_gap_of(start, end - start)
 
   @add_gap(start, end - start)
   prove is_tiled(@layout(), nil)
@@ -364,9 +392,21 @@ pub spec fn Region.has_same_chunk(self, before: Region, chunk: Chunk) -> Bool {
   if before.reserved(chunk) == 0 { return @reserved(chunk) == 0 }
   @reserved(chunk) == before.reserved(chunk)
     and identical(@memory.payload(chunk), before.memory.payload(chunk))
-    and every field: Field {
-      field == tag or @words().get(chunk, field) == before.words().get(chunk, field)
-    }
+    and @has_same_fields(before, chunk)
+}
+
+// All that has changed is that this chunk has lost what it had past `size`.
+pub spec fn Region.is_cut_from(self, before: Region, chunk: Chunk, size: Int) -> Bool {
+  @differs_only_at(before, chunk)
+    and @reserved(chunk) == size
+    and @memory.has_cut_payload_of(before.memory, chunk, size)
+    and @has_same_fields(before, chunk)
+}
+
+spec fn Region.has_same_fields(self, before: Region, chunk: Chunk) -> Bool {
+  every field: Field {
+    field == tag or @words().get(chunk, field) == before.words().get(chunk, field)
+  }
 }
 
 spec fn Region.has_reserved_chunks_of(self, before: Region) -> Bool {

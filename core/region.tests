@@ -36,10 +36,24 @@ fn Region.listed_gaps(self) -> List<Span> {
 }
 
 test "chunks never overlap, gaps merge, and a request fails only if no gap fits" (seed: u32) {
+  take_random_steps(seed, shrinks: false)
+}
+
+test "the same holds when chunks shrink" (seed: u32) { take_random_steps(seed, shrinks: true) }
+
+fn take_random_steps(seed: u32, shrinks: Bool) {
   capacity = 40_000
   var rng = random.new(seed), region = Region.new(capacity), used = List<Span>()
   for _ in 0..100 {
-    if not used.is_empty() and rng.chance(0.4) {
+    if shrinks and not used.is_empty() and rng.chance(0.3) {
+      edit span = used[rng.below(used.size)]
+      if span.size >= header_size {
+        span.size -= 16 * rng.below(span.size / 16 - 1)
+        region.shrink(u32(span.start), u32(span.size))
+        expect region.size_of(u32(span.start)) == span.size
+        expect region.lend()[span.start + 4..span.start + span.size].all(byte => byte == 0xff)
+      }
+    } else if not used.is_empty() and rng.chance(0.4) {
       region.release(u32(used.swap_remove(rng.below(used.size)).start))
     } else {
       size = 16 * (1 + rng.below(if rng.chance(0.5) { 4 } else { 400 }))
