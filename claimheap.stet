@@ -49,6 +49,7 @@ pub table Refusal   | message: Str {
   not_keeper        | "the component neither owns the block nor has a claim on it"
   out_of_bounds     | "the bytes aren't all inside the block and the address's reach"
   read_only         | "the address is read-only, or its block is frozen"
+  claimed           | "another component has a claim on the block"
 }
 
 Refusal is Shown {
@@ -213,6 +214,22 @@ pub fn ClaimHeap.free(edit self, owner: Component, target: Address) fails Refusa
   @store.disown(block, edit account.first_block)
   proof books_follow(before, @accounts, @store, owner)
   proof ledger.same_block_or_none(before.store.ledger, @store.ledger, target)
+}
+
+// Cuts a block down to its first `size` bytes, in place, by any address in it. Only its owner can,
+// and it then pays for just that size. No byte is cut from a block that's frozen, or that another
+// component has claimed, since a borrower relies on all of them.
+pub fn ClaimHeap.trim(edit self, owner: Component, target: Address, size: Int) fails Refusal {
+  edit account = @accounts.get(owner) else fail :no_such_component
+  block = @store.find(target) else fail :no_such_block
+  if not @store.is_owner(block, owner.slot) { fail :not_owner }
+  if size < 0 { fail :negative_size }
+  if size > @store.size_of(block) { fail :out_of_bounds }
+  if size == @store.size_of(block) { return }
+  if @store.is_frozen(block) { fail :read_only }
+  if @store.is_claimed_by_another(block, owner.slot) { fail :claimed }
+  account.refund(@store.cost_of(block) - block_cost(size))
+  @store.trim(block, u32(size))
 }
 
 // Makes a block read-only through every address, for as long as it lives. Only its owner can.

@@ -63,6 +63,17 @@ pub inline fn BlockIndex.remove(edit self, block: Chunk) {
   @sizes = proof_only(@sizes.without(block))
 }
 
+// The index stores no sizes, so only the proofs see this. It leaves overhangs behind too.
+pub inline fn BlockIndex.shrink(edit self, block: Chunk, size: u32) {
+  proved require 0 < size <= @size(block)
+  claim @end() == (old self).end()
+  claim every each: Chunk {
+    @size(each) == if each == block { size } else { (old self).size(each) }
+  }
+
+  @sizes = proof_only(@sizes.with_entry(block, size))
+}
+
 // If the position is inside a live block, returns that block. Otherwise it returns none, or a live
 // block that ends before the position, so the caller has to compare with the block's size.
 pub inline fn BlockIndex.candidate(self, position: Int) -> Chunk? {

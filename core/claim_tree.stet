@@ -53,6 +53,23 @@ pub inline fn is_empty(region: Region, trees: ProofOnly<Forest>, block: Chunk) -
   record == nil
 }
 
+// Says whether any component but this one has a record on the block.
+pub inline fn has_another(
+  region: Region,
+  trees: ProofOnly<Forest>,
+  block: Chunk,
+  slot: u32,
+) -> Bool {
+  proved require are_in(trees, region) and trees.blocks.has(block)
+  claim result == any other: u32 { other != slot and trees.record_of(block, other) != nil }
+
+  if is_empty(region, trees, block) { return false }
+  record = region.get(block, root)
+  region.get(record, holder) != slot
+    or region.get(record, left) != nil
+    or region.get(record, right) != nil
+}
+
 // The link's record is nil if this component has no claim. Any change to the tree spoils the link.
 pub inline fn search(region: Region, trees: ProofOnly<Forest>, block: Chunk, slot: u32) -> Link {
   proved require are_in(trees, region) and trees.blocks.has(block)

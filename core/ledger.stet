@@ -64,6 +64,10 @@ pub spec fn Ledger.frozen(self, block: Chunk) -> Ledger {
   @with_block(block, Entry { ..@entry(block), is_frozen: true })
 }
 
+pub spec fn Ledger.trimmed(self, block: Chunk, size: u32) -> Ledger {
+  @with_block(block, Entry { ..@entry(block), size })
+}
+
 pub spec fn Ledger.with_claims(self, slot: u32, block: Chunk, count: u32) -> Ledger {
   Ledger { ..self, counts: @counts.with_entry((block, slot), count) }
 }

@@ -187,6 +187,24 @@ pub fn Store.freeze(edit self, block: Chunk) {
   proof ledger.liveness_follows(old @ledger, @ledger, block)
 }
 
+// Cuts a block down to this size, and gives the region any whole granules that it no longer needs.
+pub fn Store.trim(edit self, block: Chunk, size: u32) {
+  spec saved = (old @ledger).cost(block) - cost_of_size(size)
+  proved require @is_sound() and @ledger.has(block) and not @ledger.entry(block).is_frozen
+  proved require size <= @ledger.entry(block).size
+  claim @is_sound() and identical(@ledger, (old @ledger).trimmed(block, size))
+  claim @contents(block) == (old self).contents(block)[..size]
+  claim @has_data_of(old self, block) and @capacity() == (old self).capacity()
+  claim identical(@block_lists, old @block_lists) and identical(@record_lists, old @record_lists)
+  claim saved == 0 or @has_room_for(saved)
+
+  chunk_size = u32(block_cost(size))
+  @region.shrink(block, chunk_size)
+  @region.set(block, details, chunk_size - header_size - size)
+  @index.shrink(block, chunk_size)
+  @ledger = proof_only(@ledger.trimmed(block, size))
+}
+
 // Ends the owner's hold on a block.
 pub fn Store.disown(edit self, block: Chunk, edit first_block: Chunk) {
   spec owner = (old @ledger).entry(block).owner
@@ -577,6 +595,13 @@ pub inline fn Store.is_keeper(self, block: Chunk, slot: u32) -> Bool {
   claim result == @ledger.keeps(slot, block)
 
   @is_owner(block, slot) or @record_of(block, slot) is not none
+}
+
+pub inline fn Store.is_claimed_by_another(self, block: Chunk, slot: u32) -> Bool {
+  proved require @is_sound() and @ledger.has(block)
+  claim result == any other: u32 { other != slot and @ledger.claims(other, block) > 0 }
+
+  claim_tree.has_another(@region, @trees, block, slot)
 }
 
 inline fn Store.serial_of(self, block: Chunk) -> u64 {
