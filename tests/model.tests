@@ -35,6 +35,7 @@ type World {
   heap: ClaimHeap,
   capacity: Int,
   uses_limits: Bool,
+  uses_trims: Bool,
   members: List<Member> = [],
   buffers: List<Buffer> = [],
 }
@@ -186,6 +187,30 @@ fn World.narrow(edit self, number: Int, loan: Loan, offset: Int, size: Int) {
   }
 }
 
+fn World.trim(edit self, member: Member, number: Int, loan: Loan, offset: Int, size: Int) {
+  id = member.handle.id
+  refusal = refusal_of(() => @heap.trim(member.handle, loan.start.plus(offset), size))
+  edit buffer = @buffers[number]
+  if member.is_removed or not buffer.is_found_at(offset) {
+    expect refusal == if member.is_removed { :no_such_component } else { :no_such_block }
+  } else if buffer.owner != id {
+    expect refusal == :not_owner
+  } else if not 0 <= size <= buffer.bytes.size {
+    expect refusal == if size < 0 { :negative_size } else { :out_of_bounds }
+  } else if size < buffer.bytes.size and buffer.is_frozen {
+    expect refusal == :read_only
+  } else if size < buffer.bytes.size and buffer.claims.any(claimant => claimant != id) {
+    expect refusal == :claimed
+  } else {
+    expect refusal is none
+    buffer.bytes.truncate(size)
+    for edit kept in buffer.loans {
+      kept.end = min(kept.end, size)
+      kept.first = min(kept.first, kept.end)
+    }
+  }
+}
+
 fn World.remove(edit self, number: Int) {
   member = copy @members[number]
   refusal = refusal_of(() => @heap.remove_component(member.handle))
@@ -263,6 +288,8 @@ fn World.take_step(edit self, edit rng: random.Rng) {
     @add_member(edit rng)
   } else if roll < 25 or @buffers.is_empty() {
     @allocate(member, rng.below(if rng.chance(0.7) { 50 } else { 3000 }))
+  } else if @uses_trims and roll < 40 {
+    @try_trim(edit rng, member)
   } else if @uses_limits {
     @use_loan(edit rng, member)
   } else {
@@ -301,6 +328,17 @@ fn World.use_loan(edit self, edit rng: random.Rng, member: Member) {
   }
 }
 
+// Mostly asks as the owner, since anyone else is refused at once.
+fn World.try_trim(edit self, edit rng: random.Rng, anyone: Member) {
+  number = pick(edit rng, @buffers.size)
+  buffer = copy @buffers[number]
+  owner = @members.first_where(member => member.handle.id == buffer.owner)
+  member = copy if rng.chance(0.8) { owner else anyone } else { anyone }
+  loan = buffer.loans[pick(edit rng, buffer.loans.size)]
+  end = buffer.bytes.size + 1
+  @trim(member, number, loan, rng.between(-1, end), rng.between(-1, end))
+}
+
 test "the heap agrees with a plain model, and ends up whole" (seed: u32, is_tight: Bool) {
   set_time_limit(120s)
   run_beside_model(seed, is_tight, uses_limits: false)
@@ -311,10 +349,15 @@ test "it also agrees when addresses are limited and blocks are frozen" (seed: u3
   run_beside_model(seed, is_tight, uses_limits: true)
 }
 
-fn run_beside_model(seed: u32, is_tight: Bool, uses_limits: Bool) {
+test "it also agrees when blocks are trimmed" (seed: u32, is_tight: Bool) {
+  set_time_limit(120s)
+  run_beside_model(seed, is_tight, uses_limits: true, uses_trims: true)
+}
+
+fn run_beside_model(seed: u32, is_tight: Bool, uses_limits: Bool, uses_trims: Bool = false) {
   capacity = if is_tight { 2048 } else { 1 << 18 }
   var rng = random.new(seed)
-  var world = World { heap: ClaimHeap.new(capacity, secret: 7), capacity, uses_limits }
+  var world = World { heap: ClaimHeap.new(capacity, secret: 7), capacity, uses_limits, uses_trims }
   for _ in 0..4 { world.add_member(edit rng) }
   for _ in 0..250 {
     world.take_step(edit rng)
@@ -330,10 +373,13 @@ fn run_beside_model(seed: u32, is_tight: Bool, uses_limits: Bool) {
 }
 
 // This says what a borrower is promised, and uses none of the model's rules.
-test "whatever the others do, a bystander's charge and claims stay as they were" (seed: u32) {
+test "whatever the others do, a bystander's charge, claims and sizes stay as they were" (
+  seed: u32,
+) {
   var rng = random.new(seed), heap = ClaimHeap.new(8192, secret: 7)
   var others: List<Component> = [heap.add_component(8192)]
-  borrowed = [0, 1, 40, 1500].map(size => heap.allocate(others[0], size))
+  sizes = [0, 1, 40, 1500]
+  borrowed = sizes.map(size => heap.allocate(others[0], size))
   bystander = heap.add_component(8192)
   for address in borrowed { heap.claim(bystander, address) }
   owned = heap.allocate(bystander, 100)
@@ -343,17 +389,19 @@ test "whatever the others do, a bystander's charge and claims stay as they were"
   for _ in 0..300 {
     other = others[pick(edit rng, others.size)]
     address = addresses[rng.below(addresses.size)]
-    _ = refusal_of(() => match rng.below(20) {
+    _ = refusal_of(() => match rng.below(23) {
       0 => heap.remove_component(other)
       1 => others.push(heap.add_component(8192))
       2 | 3 => addresses.push(heap.allocate(other, rng.below(500)))
       4..=8 => heap.claim(other, address)
       9..=14 => heap.release(other, address)
+      15..=17 => heap.trim(other, address, rng.below(50))
       else => heap.free(other, address)
     })
 
     expect heap.usage(bystander) == before and heap.block(owned)?.owner == bystander.id
-    for kept in borrowed {
+    for at, kept in borrowed {
+      expect heap.block(kept)?.size == sizes[at]
       expect (try heap.block(kept)).claimants.has(Claimant { id: bystander.id, claims: 1 })
     }
   }

@@ -12,6 +12,8 @@ shared port Device = Host {
   write,
   freeze,
   frozen_text,
+  trim,
+  size,
   release,
   free_bytes,
 }
@@ -43,6 +45,12 @@ fn Host.freeze(edit self, plugin: Component, at: Address) fails Refusal { @heap.
 fn Host.frozen_text(self, plugin: Component, at: Address) -> Text? fails Refusal {
   if (try @heap.rights(at)).is_frozen { @heap.read(plugin, at, 5).utf8_lossy() } else { none }
 }
+
+fn Host.trim(edit self, plugin: Component, at: Address, size: Int) fails Refusal {
+  @heap.trim(plugin, at, size)
+}
+
+fn Host.size(self, at: Address) -> Int? { @heap.block(at)?.size }
 
 fn Host.release(edit self, plugin: Component, at: Address) fails Refusal {
   @heap.release(plugin, at)
@@ -102,5 +110,34 @@ test "a write that races with a freeze either lands before it or is refused"
 
     expect Device.frozen_text(owner, message) == checked
     expect (try checked).bytes.map(byte => byte == '#') == landed
+  })
+}
+
+// Holds a block for a while, and expects it to keep the size that it had when it was claimed.
+fn hold(message: Address) {
+  plugin = Device.add()
+  pause()
+  Device.claim(plugin, message)
+  size = Device.size(message)
+  pause()
+  expect Device.size(message) == size and Device.text(plugin, message) == "fra"
+  Device.release(plugin, message)
+}
+
+test "a trim that races with claims never cuts a block while it's borrowed"
+    with Device = Host { heap: ClaimHeap.new(1024, secret: 7) } {
+  owner = Device.add()
+  message = Device.publish(owner)
+  simulate(only: [], () => {
+    (is_trimmed, _) = tasks.all(
+      () => {
+        pause()
+        Device.trim(owner, message, 3) catch :claimed { return false }
+        true
+      },
+      () => tasks.map_index(3, _ => hold(message)),
+    )
+
+    expect Device.size(message) == if is_trimmed { 3 } else { 5 }
   })
 }
