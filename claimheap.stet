@@ -220,6 +220,48 @@ pub fn ClaimHeap.free(edit self, owner: Component, target: Address) fails Refusa
 // and it then pays for just that size. No byte is cut from a block that's frozen, or that another
 // component has claimed, since a borrower relies on all of them.
 pub fn ClaimHeap.trim(edit self, owner: Component, target: Address, size: Int) fails Refusal {
+  spec before = old self
+  spec was = before.contents(target)
+  spec start = target.plus(-before.offset(target))
+  spec saved = before.price(target) - ledger.cost_of_size(size)
+  spec is_relied_on = before.is_frozen(target) or before.is_kept_by_another(owner, target)
+  claim succeeds
+    == (before.owns(owner, target)
+      and (size == was.size or (0 <= size < was.size and not is_relied_on)))
+
+  // The bytes that are left are where they were, and no memory is lost.
+  claim if succeeds {
+    @block_at(start) == before.block_at(target) and @contents(start) == was[..size]
+  }
+
+  claim if succeeds {
+    @is_charged(before, owner, -saved)
+      and @free_bytes() == before.free_bytes() + saved
+      and (saved == 0 or @store.has_room_for(saved))
+  }
+
+  claim if succeeds {
+    every other: Address {
+      if before.block_at(other) == before.block_at(target) {
+        @follows_trim(before, other, size)
+      } else {
+        @has_same_block(before, other)
+      }
+    }
+  }
+
+  // Whatever the size, nobody else loses a byte of a block that they keep.
+  claim every other: Address {
+    if before.is_kept_by_another(owner, other) { @has_same_block(before, other) }
+  }
+
+  claim other_blocks_are_untouched(before, self, before.block_at(target))
+  claim others_are_untouched(before, self, owner)
+  claim if fails or size == was.size { identical(self, old self) }
+  claim never allocates
+  claim never panics
+  claim terminates
+
   edit account = @accounts.get(owner) else fail :no_such_component
   block = @store.find(target) else fail :no_such_block
   if not @store.is_owner(block, owner.slot) { fail :not_owner }
@@ -227,9 +269,13 @@ pub fn ClaimHeap.trim(edit self, owner: Component, target: Address, size: Int) f
   if size > @store.size_of(block) { fail :out_of_bounds }
   if size == @store.size_of(block) { return }
   if @store.is_frozen(block) { fail :read_only }
+  proof other_keepers_are_claimants(self, owner, target)
   if @store.is_claimed_by_another(block, owner.slot) { fail :claimed }
   account.refund(@store.cost_of(block) - block_cost(size))
   @store.trim(block, u32(size))
+  proof ledger.totals_follow(before.store.ledger, @store.ledger, block)
+  proof ledger.trimming(before.store.ledger, block, u32(size))
+  prove every slot: u32 { not before.store.ledger.keeps(slot, nil) }
 }
 
 // Makes a block read-only through every address, for as long as it lives. Only its owner can.
@@ -600,7 +646,7 @@ pub proof fn no_address_gains_rights(heap: ClaimHeap, given: Address, offset: In
 }
 
 // Wherever it's moved, a limited address finds the same block as its original. The claims on
-// `claim`, `release`, `free` and `freeze` depend on nothing else about it.
+// `claim`, `release`, `free`, `trim` and `freeze` depend on nothing else about it.
 pub proof fn limits_govern_bytes_alone(heap: ClaimHeap, given: Address, offset: Int, size: Int) {
   spec block = heap.block_at(given.plus(offset))
   claim heap.block_at(given.read_only().plus(offset)) == block
@@ -730,6 +776,19 @@ spec fn ClaimHeap.has_same_block(self, before: ClaimHeap, target: Address) -> Bo
   @block_at(target) == before.block_at(target)
     and @contents(target) == before.contents(target)
     and @is_frozen(target) == before.is_frozen(target)
+}
+
+// Once its block is trimmed to `size`, the address finds nothing if its position was cut off.
+// Otherwise it finds the block, with the same keepers, and reaches what's left of its reach.
+spec fn ClaimHeap.follows_trim(self, before: ClaimHeap, target: Address, size: Int) -> Bool {
+  offset = before.offset(target)
+  if offset > 0 and offset >= size { return not @is_live(target) }
+  end = target.position - offset + size
+  @block_at(target) == before.block_at(target)
+    and @is_frozen(target) == before.is_frozen(target)
+    and @reach_start(target) == min(before.reach_start(target), end)
+    and @reach_end(target) == min(before.reach_end(target), end)
+    and every component: Component { holds_the_same(before, self, component, target) }
 }
 
 spec fn holds_the_same(

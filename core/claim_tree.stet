@@ -65,6 +65,7 @@ pub inline fn has_another(
 
   if is_empty(region, trees, block) { return false }
   record = region.get(block, root)
+  proof forest.root_is_alone_just_if_leaf(trees, block)
   region.get(record, holder) != slot
     or region.get(record, left) != nil
     or region.get(record, right) != nil
@@ -291,8 +292,7 @@ pub proof fn stay_in(trees: Forest, before: Region, after: Region) {
   require every chunk: Chunk {
     (was, now) = (before.words(), after.words())
     (not trees.blocks.has(chunk)
-        or (after.reserved(chunk) == before.reserved(chunk)
-          and now.get(chunk, root) == was.get(chunk, root)))
+        or (after.reserved(chunk) >= header_size and now.get(chunk, root) == was.get(chunk, root)))
       and (not trees.has(chunk)
         or (after.reserved(chunk) == before.reserved(chunk)
           and now.get(chunk, holder) == was.get(chunk, holder)

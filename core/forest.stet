@@ -180,3 +180,27 @@ pub proof fn child_is_under(forest: Forest, parent: Chunk, child: Chunk) {
   require forest.place_of(child) / 2 == forest.place_of(parent)
   claim forest.depth(child) == forest.depth(parent) + 1 and forest.is_under(child, parent)
 }
+
+// A tree has no record but its root just when the root has no children.
+pub proof fn root_is_alone_just_if_leaf(forest: Forest, block: Chunk) {
+  spec root = forest.at(block, 1)
+
+  require forest.is_sound() and root != nil
+
+  claim forest.is_leaf(root) == every slot: u32 {
+    slot == forest.key(root).slot or forest.record_of(block, slot) == nil
+  }
+
+  prove forest.at(block, 2) == nil
+    or forest.record_of(block, forest.key(forest.at(block, 2)).slot) != nil
+  prove forest.at(block, 3) == nil
+    or forest.record_of(block, forest.key(forest.at(block, 3)).slot) != nil
+  prove every slot: u32 {
+    if forest.is_leaf(root) and forest.record_of(block, slot) != nil {
+      slot == forest.key(root).slot
+    }
+  } by {
+    depth = forest.depth(forest.record_of(block, slot))
+    if depth > 0 { has_ancestors(forest, block, slot, 1, depth) }
+  }
+}

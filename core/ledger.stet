@@ -299,6 +299,19 @@ pub proof fn unclaiming(before: Ledger, slot: u32, block: Chunk) {
   totals_follow(before, after, block)
 }
 
+// A trim leaves each address leading where it did, unless its position was cut off.
+pub proof fn trimming(before: Ledger, block: Chunk, size: u32) {
+  spec after = before.trimmed(block, size)
+
+  require before.is_apart() and after.is_apart()
+  require before.has(block) and size <= before.entry(block).size
+
+  claim every target: Address {
+    is_cut_off = before.block_at(target) == block and not after.spans(block, target.position)
+    after.block_at(target) == if is_cut_off { nil } else { before.block_at(target) }
+  }
+}
+
 // The others also hold the same by way of every address.
 pub proof fn addresses_follow(before: Ledger, after: Ledger, actor: u32) {
   require before.is_apart()

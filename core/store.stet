@@ -194,15 +194,34 @@ pub fn Store.trim(edit self, block: Chunk, size: u32) {
   proved require size <= @ledger.entry(block).size
   claim @is_sound() and identical(@ledger, (old @ledger).trimmed(block, size))
   claim @contents(block) == (old self).contents(block)[..size]
-  claim @has_data_of(old self, block) and @capacity() == (old self).capacity()
+  claim every other: Chunk {
+    if other != block and @ledger.has(other) {
+      identical(@payload(other), (old self).payload(other))
+    }
+  }
+
+  claim @capacity() == (old self).capacity()
   claim identical(@block_lists, old @block_lists) and identical(@record_lists, old @record_lists)
   claim saved == 0 or @has_room_for(saved)
 
+  proof block_is_stored(self, block)
   chunk_size = u32(block_cost(size))
   @region.shrink(block, chunk_size)
   @region.set(block, details, chunk_size - header_size - size)
+  proof holdings.stay_listed(@block_lists, old @region, @region)
+  proof holdings.stay_listed(@record_lists, old @region, @region)
+  proof claim_tree.stay_in(@trees, old @region, @region)
   @index.shrink(block, chunk_size)
   @ledger = proof_only(@ledger.trimmed(block, size))
+  proof {
+    prove @has_data_of(old self, block)
+    prove sizes_match(@ledger, @trees, @index, @region.layout())
+    prove holders_match(@ledger, @trees, @block_lists, @record_lists)
+    prove headers_match(@ledger, @trees, @region.words())
+    prove @ledger.is_apart()
+    ledger.totals_follow(old @ledger, @ledger, block)
+    ledger.liveness_follows(old @ledger, @ledger, block)
+  }
 }
 
 // Ends the owner's hold on a block.
@@ -601,6 +620,7 @@ pub inline fn Store.is_claimed_by_another(self, block: Chunk, slot: u32) -> Bool
   proved require @is_sound() and @ledger.has(block)
   claim result == any other: u32 { other != slot and @ledger.claims(other, block) > 0 }
 
+  proof block_is_stored(self, block)
   claim_tree.has_another(@region, @trees, block, slot)
 }
 

@@ -18,6 +18,21 @@ proof fn live_blocks_are_kept(heap: ClaimHeap, absent: Component) {
   }
 }
 
+proof fn other_keepers_are_claimants(heap: ClaimHeap, owner: Component, target: Address) {
+  spec block = heap.block_at(target)
+
+  require heap.owns(owner, target)
+
+  claim heap.is_kept_by_another(owner, target) == any slot: u32 {
+    slot != owner.slot and heap.store.ledger.claims(slot, block) > 0
+  }
+
+  keepers_have_accounts(heap, block)
+  prove every slot: u32 {
+    if heap.store.ledger.keeps(slot, block) { heap.keeps(heap.accounts.component_in(slot), target) }
+  }
+}
+
 proof fn only_others_blocks_remain(before: ClaimHeap, after: ClaimHeap, removed: Component) {
   require others_are_untouched(before, after, removed) and not after.has(removed)
   claim every target: Address {
