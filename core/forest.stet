@@ -191,10 +191,6 @@ pub proof fn root_is_alone_just_if_leaf(forest: Forest, block: Chunk) {
     slot == forest.key(root).slot or forest.record_of(block, slot) == nil
   }
 
-  prove forest.at(block, 2) == nil
-    or forest.record_of(block, forest.key(forest.at(block, 2)).slot) != nil
-  prove forest.at(block, 3) == nil
-    or forest.record_of(block, forest.key(forest.at(block, 3)).slot) != nil
   prove every slot: u32 {
     if forest.is_leaf(root) and forest.record_of(block, slot) != nil {
       slot == forest.key(root).slot

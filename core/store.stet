@@ -216,7 +216,6 @@ pub fn Store.trim(edit self, block: Chunk, size: u32) {
   proof {
     prove @has_data_of(old self, block)
     prove sizes_match(@ledger, @trees, @index, @region.layout())
-    prove holders_match(@ledger, @trees, @block_lists, @record_lists)
     prove headers_match(@ledger, @trees, @region.words())
     prove @ledger.is_apart()
     ledger.totals_follow(old @ledger, @ledger, block)

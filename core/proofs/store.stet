@@ -77,7 +77,6 @@ proof fn survive_record_lists(store: Store, after: Region, added: Chunk) {
   claim claim_tree.are_in(store.trees, after)
 
   holdings.stay_listed(store.block_lists, store.region, after)
-  claim_tree.stay_in(store.trees, store.region, after)
 }
 
 proof fn block_is_stored(store: Store, block: Chunk) {
