@@ -24,7 +24,8 @@ fn main() {
   block = heap.allocate(owner, 100)
   heap.write(owner, block, "a heron")
   heap.claim(borrower, block.plus(50))
-  message = heap.allocate(owner, 10)
+  message = heap.allocate(owner, 100)
+  heap.trim(owner, message, 10)
   view = heap.narrow(message.plus(2), 5).read_only()
   heap.freeze(owner, view)
   Console.print("{heap.read(owner, view, 5).size} {heap.rights(view)?.is_frozen else false}")

@@ -26,6 +26,19 @@ fn main() {
   check(heap.read(owner, whole, capacity - 32).size == capacity - 32, "it keeps its size")
   heap.free(owner, whole.plus(capacity - 33))
 
+  // A trim can cut one granule from the top of the region, or nearly all of it.
+  packet = heap.allocate(owner, capacity - 32)
+  heap.write(owner, packet.plus(capacity - 51), "end")
+  window = heap.narrow(packet.plus(capacity - 51), 19)
+  heap.trim(owner, packet.plus(capacity - 33), capacity - 48)
+  check(heap.free_bytes() == 16 and heap.rights(window)?.size == 3, "one granule was cut off")
+  check(heap.read(owner, window, 3).utf8() == "end", "a trimmed block keeps its bytes")
+  before_trim = Clock.monotonic()
+  heap.trim(owner, packet, 0)
+  Console.print("trimmed {capacity - 48} bytes in {Clock.monotonic() - before_trim}")
+  heap.free(owner, heap.allocate(owner, capacity - 64))
+  heap.free(owner, packet)
+
   // Two blocks and their records fill the region exactly.
   size = capacity - 32 - block_cost(16) - 2 * record_cost
   huge = heap.allocate(owner, size)
