@@ -29,6 +29,7 @@ Your program is the *host*. It keeps the heap, and passes the right `Component` 
 |-|-|
 | `allocate(owner, size)` | Returns the address of a new block of zeros. `address.plus(n)` moves an address. |
 | `free(owner, address)` | Lets go of a block as its owner. |
+| `trim(owner, address, size)` | Cuts a block down to its first `size` bytes, in place, unless it's frozen or another component has claimed it. |
 | `claim(claimant, address)` | Keeps the block alive. |
 | `release(claimant, address)` | Undoes one claim. |
 | `read(keeper, address, size)` | Returns bytes to read without a copy, if the component owns the block or has a claim on it, and they're in the address's reach. |
@@ -78,13 +79,36 @@ fn main() {
 
 Limits belong to the address, so they bind whoever uses it, and stay with it when it's moved. They govern bytes alone: a claim through a limited address still keeps the whole block, and pays for all of it. Use `read` for a read-only address or a frozen block, since `bytes` refuses those even if you only mean to look.
 
+## Trimming
+An owner that allocated for the worst case can give back what it didn't use, with no copy and no spare quota or room.
+
+```stet
+import local/claimheap { ClaimHeap }
+
+fn main() {
+  var heap = ClaimHeap.new(64 * 1024, secret: Random.below(Int.max_value()))
+  encoder = heap.add_component(quota: 8192)
+  sender = heap.add_component(quota: 2048)
+  packet = heap.allocate(encoder, 4000)
+  heap.write(encoder, packet, "a heron")
+
+  heap.trim(encoder, packet, 7)  // It now costs 48 bytes, so the sender can afford it.
+  heap.claim(sender, packet)
+  heap.trim(encoder, packet, 1) catch e { Console.print(e.name) }  // claimed
+}
+```
+
+Trim a block before you lend it or freeze it. A borrower relies on all of its bytes, so a trim that would cut any off is refused as `:read_only` if the block is frozen, or as `:claimed` while another component has a claim on it.
+
+Older addresses go on working in what's left, and a narrowed one keeps the part of its reach that's left. One whose position was cut off finds nothing until it's moved back into the block.
+
 ## Charges
 A component pays once for each block that it keeps alive, as owner, claimant or both. That's `block_cost(size)`: the size rounded up to 16, plus 32. It also pays `record_cost`, 32 bytes, for each block that it has claims on. Keepers don't split a block's cost, so nobody's charge rises when another lets go.
 
 Blocks and claim records share the region. Outside it are an index of 1.2% of the capacity, 3 KB of free lists and the table of components.
 
 ## Speed
-Finding a block from an address takes constant time. Finding a component's claim on it takes at most one step more than log2 of the most components there have been at once, rounded up. Removing a component does that once for each of its claims, and constant work for each of its blocks, whatever their sizes. `allocate` takes constant time plus the zeroing, except that for a block of about 1 KiB or more, when no clearly larger gap is left, it looks through the gaps of nearly that size. Another component can leave many of those, so in a full region of 256 MiB one call can take over a millisecond.
+Finding a block from an address takes constant time. Finding a component's claim on it takes at most one step more than log2 of the most components there have been at once, rounded up. Removing a component does that once for each of its claims, and constant work for each of its blocks, whatever their sizes. `trim` takes constant time. `allocate` takes constant time plus the zeroing, except that for a block of about 1 KiB or more, when no clearly larger gap is left, it looks through the gaps of nearly that size. Another component can leave many of those, so in a full region of 256 MiB one call can take over a millisecond.
 
 These are from bench/main.stet (`stet build bench/main.stet -o tmp/bench && tmp/bench`), on one x86-64 core, with blocks of 16 to 512 bytes used in random order. The larger heap mostly waits for memory.
 
@@ -100,15 +124,16 @@ With 100,000 other claimants on a block, a claim and a release take 110 ns.
 ## What's proved
 These hold in every state that a heap can reach, whatever the components pass in or write. The proofs go down to the bytes of the region, and cover the allocator, the index and the claim records.
 
-- **Lifetimes.** A block is live exactly while its owner or a claimant keeps it. A new block is all zeros. After that, only a write to that block changes its bytes.
+- **Lifetimes.** A block is live exactly while its owner or a claimant keeps it. A new block is all zeros. After that, only a write to that block changes its bytes, and only its owner's trim changes its size.
 - **Nobody can harm another's holdings.** No call for one component, even its removal, changes which blocks another owns, how many claims it has on each, its charge or its quota. Nor does adding a component.
 - **Charges.** A component's charge is always the cost of the blocks that it keeps, plus a record for each block that it has claims on, and is never past its quota.
 - **What each call does.** `free` and `freeze` succeed exactly for the owner, and `release` exactly for a claimant. `claim` adds one claim and `release` takes one away. `free`, `claim` and `release` each change the caller's charge as described under Charges, for an owner's claim on its own block and for a repeated claim too, and leave every other block alone.
-- **Refusals.** An allocation or a claim is refused for its quota exactly when it doesn't fit. A valid one is otherwise refused only if no gap is large enough, or at the limit on repeated claims. A refused `allocate`, `free`, `claim`, `release`, `write`, `freeze` or `remove_component` changes nothing. These seven, `read` and `narrow` always end, and the compiler checks that they take no memory from the system.
+- **Refusals.** An allocation or a claim is refused for its quota exactly when it doesn't fit. A valid one is otherwise refused only if no gap is large enough, or at the limit on repeated claims. A refused `allocate`, `free`, `claim`, `release`, `write`, `trim`, `freeze` or `remove_component` changes nothing. These eight, `read` and `narrow` always end, and the compiler checks that they take no memory from the system.
 - **Removal.** Afterward the component holds nothing, its handle never works again, and the live blocks are just those that others keep. No memory leaks: `free_bytes` is always the capacity less the live blocks and their records.
 - **Bytes.** `read` succeeds exactly when the address is in a block that the caller keeps, and the range is inside both the block and the address's reach. `bytes` and `write` also need an address that isn't read-only and a block that isn't frozen. `read` and `bytes` give just that range, and `write` changes just that range. Nothing that's stored through `bytes` can damage the heap's records.
-- **Limits.** `narrow` succeeds exactly when the range is inside the present reach, and its result reaches just that range. No address from `plus`, `read_only`, `narrow` or `block` lets anyone read or change a byte that the original didn't, wherever it's moved. A limited address finds the same block as its original, so it claims, releases and frees just as that would. Addresses from `allocate`, `blocks` and `address_at` have no limits. `rights` answers exactly for an address that finds a block, with the limits that the other calls enforce.
+- **Limits.** `narrow` succeeds exactly when the range is inside the present reach, and its result reaches just that range. No address from `plus`, `read_only`, `narrow` or `block` lets anyone read or change a byte that the original didn't, wherever it's moved. A limited address finds the same block as its original, so it claims, releases, trims and frees just as that would. Addresses from `allocate`, `blocks` and `address_at` have no limits. `rights` answers exactly for an address that finds a block, with the limits that the other calls enforce.
 - **Freezing.** A frozen block stays frozen, with the same bytes, for as long as it lives. Only `freeze` freezes a block, and a new one isn't frozen. It changes no other block, and nobody's bytes, holdings or charge. Doing it again changes nothing.
+- **Trimming.** `trim` succeeds exactly for the owner, with the present size, or with a smaller one from 0 up if the block isn't frozen and no other component keeps it. So nobody else loses a byte of a block that they keep. The bytes up to the new size stay where they were, unchanged, and no other block changes. The owner's charge falls and `free_bytes` rises by just as much as the block's cost falls, and there's then a gap at least that large. An address finds nothing if its position was cut off, and otherwise finds the same block, and reaches what's left of its reach.
 - **Addresses.** An address anywhere in a live block finds it, and `plus` moves one by just its offset. No call but `allocate` makes an address find a block that it didn't find before. Each new block takes the next 64-bit serial number, so that can't happen to a stale address until 2^64 more blocks have been made.
 - **Other heaps.** No address or handle works in two heaps whose secrets differ.
 - **Who keeps a block.** `block` and `blocks` name the owner and every claimant, with its number of claims, and nobody else. `blocks` has every live block.
@@ -122,6 +147,6 @@ The claims are in claimheap.stet and proved.stet. They're worded in terms of cor
 - That removal takes time proportional to a component's own holdings. test/removal_time.stet compares 100 holdings with 20,000, of each kind, and an empty heap with one that has two million others. The rest of what Speed says is measured or tested too.
 - Which `Refusal` a call fails with, apart from `:over_quota`, and that `block` and `blocks` are in order and list nothing twice. tests/model.tests checks these against a separate model on random steps, along with most of what's proved.
 - That a program can't change bytes through `read`, or edit an address's limits. The compiler refuses those, which test/misuse.sh checks.
-- That two addresses at one position in a block are equal just when their limits are, however they were narrowed (tests/limits.tests).
+- That two addresses at one position in a block are equal just when their limits are, however they were narrowed (tests/limits.tests). Two whose reaches become the same by a trim needn't be equal.
 - That `add_component` doesn't panic. It does so on purpose at the limit of 4,294,967,295 components at once, which no test reaches.
-- Claims that race with their owner's removal and writes that race with a freeze (tests/tasks.tests), and the built code on the largest region (slow/largest_region.stet, which is run by hand).
+- Claims that race with their owner's removal or with a trim, writes that race with a freeze (tests/tasks.tests), and the built code on the largest region (slow/largest_region.stet, which is run by hand).
