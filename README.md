@@ -131,7 +131,7 @@ These hold in every state that a heap can reach, whatever the components pass in
 - **Refusals.** An allocation or a claim is refused for its quota exactly when it doesn't fit. A valid one is otherwise refused only if no gap is large enough, or at the limit on repeated claims. A refused `allocate`, `free`, `claim`, `release`, `write`, `trim`, `freeze` or `remove_component` changes nothing. These eight, `read` and `narrow` always end, and the compiler checks that they take no memory from the system.
 - **Removal.** Afterward the component holds nothing, its handle never works again, and the live blocks are just those that others keep. No memory leaks: `free_bytes` is always the capacity less the live blocks and their records.
 - **Bytes.** `read` succeeds exactly when the address is in a block that the caller keeps, and the range is inside both the block and the address's reach. `bytes` and `write` also need an address that isn't read-only and a block that isn't frozen. `read` and `bytes` give just that range, and `write` changes just that range. Nothing that's stored through `bytes` can damage the heap's records.
-- **Limits.** `narrow` succeeds exactly when the range is inside the present reach, and its result reaches just that range. No address from `plus`, `read_only`, `narrow` or `block` lets anyone read or change a byte that the original didn't, wherever it's moved. A limited address finds the same block as its original, so it claims, releases, trims and frees just as that would. Addresses from `allocate`, `blocks` and `address_at` have no limits. `rights` answers exactly for an address that finds a block, with the limits that the other calls enforce.
+- **Limits.** `narrow` succeeds exactly when the range is inside the present reach, and its result reaches just that range. No address from `plus`, `read_only`, `narrow` or `block` lets anyone read or change a byte that the original didn't, wherever it's moved. A limited address finds the same block as its original, so it claims, releases, trims and frees just as that would. Addresses from `allocate`, `blocks` and `address_at` have no limits, so they reach their whole block. `rights` answers exactly for an address that finds a block, with the limits that the other calls enforce.
 - **Freezing.** A frozen block stays frozen, with the same bytes, for as long as it lives. Only `freeze` freezes a block, and a new one isn't frozen. It changes no other block, and nobody's bytes, holdings or charge. Doing it again changes nothing.
 - **Trimming.** `trim` succeeds exactly for the owner, with the present size, or with a smaller one from 0 up if the block isn't frozen and no other component keeps it. So nobody else loses a byte of a block that they keep. The bytes up to the new size stay where they were, unchanged, and no other block changes. The owner's charge falls and `free_bytes` rises by just as much as the block's cost falls, and there's then a gap at least that large. An address finds nothing if its position was cut off, and otherwise finds the same block, and reaches what's left of its reach.
 - **Addresses.** An address anywhere in a live block finds it, and `plus` moves one by just its offset. No call but `allocate` makes an address find a block that it didn't find before. Each new block takes the next 64-bit serial number, so that can't happen to a stale address until 2^64 more blocks have been made.

@@ -645,6 +645,16 @@ pub proof fn no_address_gains_rights(heap: ClaimHeap, given: Address, offset: In
   claim if heap.block(given) is some(block) { heap.allows_no_more(block.start, given) }
 }
 
+// An address with no limits reaches all of its block, whatever size that is or is trimmed to.
+pub proof fn no_limits_means_whole_block(heap: ClaimHeap, target: Address) {
+  spec start = target.position - heap.offset(target)
+
+  require heap.is_live(target) and target.is_unlimited()
+
+  claim heap.reach_start(target) == start
+    and heap.reach_end(target) == start + heap.contents(target).size
+}
+
 // Wherever it's moved, a limited address finds the same block as its original. The claims on
 // `claim`, `release`, `free`, `trim` and `freeze` depend on nothing else about it.
 pub proof fn limits_govern_bytes_alone(heap: ClaimHeap, given: Address, offset: Int, size: Int) {
