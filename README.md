@@ -108,7 +108,7 @@ A component pays once for each block that it keeps alive, as owner, claimant or 
 Blocks and claim records share the region. Outside it are an index of 1.2% of the capacity, 3 KB of free lists and the table of components.
 
 ## Speed
-Finding a block from an address takes constant time. Finding a component's claim on it takes at most one step more than log2 of the most components there have been at once, rounded up. Removing a component does that once for each of its claims, and constant work for each of its blocks, whatever their sizes. `trim` takes constant time. `allocate` takes constant time plus the zeroing, except that for a block of about 1 KiB or more, when no clearly larger gap is left, it looks through the gaps of nearly that size. Another component can leave many of those, so in a full region of 256 MiB one call can take over a millisecond.
+Finding a block from an address takes constant time. Finding a component's claim on it takes at most one step more than log2 of the most components there have been at once, rounded up. Removing a component does that once for each of its claims, and constant work for each of its blocks, whatever their sizes. `trim` takes constant time. `allocate` takes constant time plus the zeroing, except that for a block of about 1 KiB or more, when no clearly larger gap is left, it looks through the gaps of nearly that size. Another component can leave many of those, even in a region that's nearly all unused. In one of 128 MiB, each call can then take over a millisecond.
 
 These are from bench/main.stet (`stet build bench/main.stet -o tmp/bench && tmp/bench`), on one x86-64 core, with blocks of 16 to 512 bytes used in random order. The larger heap mostly waits for memory.
 
@@ -122,25 +122,33 @@ These are from bench/main.stet (`stet build bench/main.stet -o tmp/bench && tmp/
 With 100,000 other claimants on a block, a claim and a release take 110 ns.
 
 ## What's proved
-These hold in every state that a heap can reach, whatever the components pass in or write. The proofs go down to the bytes of the region, and cover the allocator, the index and the claim records.
+These hold in every state that a heap can reach, whatever the components pass in or write. The proofs go down to the bytes of the region, and cover the allocator, the index and the claim records. A component *keeps* a block if it owns it or has a claim on it.
 
-- **Lifetimes.** A block is live exactly while its owner or a claimant keeps it. A new block is all zeros. After that, only a write to that block changes its bytes, and only its owner's trim changes its size.
-- **Nobody can harm another's holdings.** No call for one component, even its removal, changes which blocks another owns, how many claims it has on each, its charge or its quota. Nor does adding a component.
-- **Charges.** A component's charge is always the cost of the blocks that it keeps, plus a record for each block that it has claims on, and is never past its quota.
-- **What each call does.** `free` and `freeze` succeed exactly for the owner, and `release` exactly for a claimant. `claim` adds one claim and `release` takes one away. `free`, `claim` and `release` each change the caller's charge as described under Charges, for an owner's claim on its own block and for a repeated claim too, and leave every other block alone.
-- **Refusals.** An allocation or a claim is refused for its quota exactly when it doesn't fit. A valid one is otherwise refused only if no gap is large enough, or at the limit on repeated claims. A refused `allocate`, `free`, `claim`, `release`, `write`, `trim`, `freeze` or `remove_component` changes nothing. These eight, `read` and `narrow` always end, and the compiler checks that they take no memory from the system.
-- **Removal.** Afterward the component holds nothing, its handle never works again, and the live blocks are just those that others keep. No memory leaks: `free_bytes` is always the capacity less the live blocks and their records.
-- **Bytes.** `read` succeeds exactly when the address is in a block that the caller keeps, and the range is inside both the block and the address's reach. `bytes` and `write` also need an address that isn't read-only and a block that isn't frozen. `read` and `bytes` give just that range, and `write` changes just that range. Nothing that's stored through `bytes` can damage the heap's records.
-- **Limits.** `narrow` succeeds exactly when the range is inside the present reach, and its result reaches just that range. No address from `plus`, `read_only`, `narrow` or `block` lets anyone read or change a byte that the original didn't, wherever it's moved. A limited address finds the same block as its original, so it claims, releases, trims and frees just as that would. Addresses from `allocate`, `blocks` and `address_at` have no limits, so they reach their whole block. `rights` answers exactly for an address that finds a block, with the limits that the other calls enforce.
-- **Freezing.** A frozen block stays frozen, with the same bytes, for as long as it lives. Only `freeze` freezes a block, and a new one isn't frozen. It changes no other block, and nobody's bytes, holdings or charge. Doing it again changes nothing.
-- **Trimming.** `trim` succeeds exactly for the owner, with the present size, or with a smaller one from 0 up if the block isn't frozen and no other component keeps it. So nobody else loses a byte of a block that they keep. The bytes up to the new size stay where they were, unchanged, and no other block changes. The owner's charge falls and `free_bytes` rises by just as much as the block's cost falls, and there's then a gap at least that large. An address finds nothing if its position was cut off, and otherwise finds the same block, and reaches what's left of its reach.
-- **Addresses.** An address anywhere in a live block finds it, and `plus` moves one by just its offset. No call but `allocate` makes an address find a block that it didn't find before. Each new block takes the next 64-bit serial number, so that can't happen to a stale address until 2^64 more blocks have been made.
+- **Lifetimes.** A block lives for as long as someone keeps it, and no longer. A new block is all zeros. Its bytes change only when a keeper changes them, by `write` or through `bytes`. Its size changes only when its owner trims it.
+- **Others' holdings.** No call for one component, even its removal, changes another's charge, quota or claims, or which blocks it owns. Nor does adding a component.
+- **Charges.** A component's charge is always the cost of the blocks that it keeps, plus a record for each block that it has claims on. It's never past its quota.
+- **Freeing and claiming.** The owner can always `free` a block, a claimant can always `release` it, and nobody else can. `claim` adds one claim and `release` takes one away. None of the three affects any other block.
+- **Refusals.** An allocation or a claim is refused as `:over_quota` if it would exceed the quota, and only then. A valid one within the quota succeeds, unless no gap is large enough or the limit on repeated claims is reached. A refused call changes nothing.
+- **Removal.** A removed component holds nothing, and its handle never works again. The blocks that remain are just those that others keep.
+- **No leaks.** `free_bytes` is always the capacity less the live blocks and their records.
+- **Bytes.** `read` succeeds if the address is in a block that the caller keeps and the range is inside the address's reach, and only then. `bytes` and `write` also need an address that isn't read-only and a block that isn't frozen. Each touches just that range, and nothing that's stored there can damage the heap's records.
+- **Limits.** `narrow` accepts just the ranges that are inside an address's reach, and its result reaches just that range. No address from `plus`, `read_only`, `narrow` or `block` can read or change a byte that the original couldn't, wherever the two are moved. Limits make no difference to claiming, releasing, trimming or freeing. Addresses from `allocate`, `blocks` and `address_at` reach their whole block. `rights` reports the limits that the other calls enforce.
+- **Freezing.** The owner can always `freeze` a block, and that's the only way that one is frozen. It then stays frozen, with the same bytes, for as long as it lives. Freezing changes no other block, and nobody's bytes, holdings or charge. Doing it again changes nothing.
+- **Trimming.** Only the owner can trim, and a trim never grows a block. The owner can cut a block to any smaller size from 0 up, unless the block is frozen or another component keeps it. A trim to the present size succeeds even then, and changes nothing. The bytes that are left stay where they were, unchanged, and so do all other blocks. The owner's charge falls, and `free_bytes` rises, by just as much as the block's cost falls. That memory is free at once, in one gap. An address finds nothing if its position was cut off, and otherwise keeps what's left of its reach.
+- **Addresses.** An address finds its own block from anywhere inside it, and `plus` moves it by just the offset. It has that block's serial number, and finds no block that has a different one. Each new block takes the next number. So an address finds nothing once its block is gone, or when it's moved into another block, unless the heap has made 2^64 blocks and the numbers have wrapped.
 - **Other heaps.** No address or handle works in two heaps whose secrets differ.
 - **Who keeps a block.** `block` and `blocks` name the owner and every claimant, with its number of claims, and nobody else. `blocks` has every live block.
 - **No panics.** No call panics, apart from `add_component`. Indexes and sums are still checked at run time, but those checks are proved never to fail.
+- **Calls end.** `allocate`, `free`, `trim`, `freeze`, `claim`, `release`, `read`, `write`, `narrow` and `remove_component` always end, and take no memory from the system.
 
-The proofs stop at the host. They take it that it passes the right `Component` and keeps the secret, and that the system has memory for `ClaimHeap.new`, `block` and `blocks`. The host also panics if it passes a capacity outside its range, or gives `add_component` or `block_cost` a number that's negative or over 2^56. So check such a number first if it comes from a plug-in.
+### What the proofs leave out
+**Components can still get in each other's way.** One can fill or fragment the region, so that others are refused as `:no_room` within their quotas. A small quota is enough: with 64 KiB, a component that trims can leave a region of 16 MiB with no gap for 17 KiB. And a loan can't be taken back. While the block lives, a borrower that has released it can claim it again, which stops a trim and lets it use whatever bytes its address allows.
 
+**The host is trusted.** It has to pass the right `Component`, and keep the secret. Every address and handle holds the secret in a private field, which the compiler hides from Stet code, but no proof or test covers that. So never let a plug-in see the raw memory of one.
+
+**The host can still panic.** It does if it passes a capacity outside its range, or gives `add_component` or `block_cost` a number that's negative or over 2^56. So check such a number first if it comes from a plug-in. The proofs also assume that the system has memory for `ClaimHeap.new`, `block` and `blocks`.
+
+### Where the proofs are
 The claims are in claimheap.stet and proved.stet. They're worded in terms of core/ledger.stet, a plain model of who holds what, which exists only in proofs. A program that imports the package proves part of it again, which adds about a minute to its first `stet prove` or release. After a change, run slow/importer.sh to check that one still can.
 
 ## What's only tested
