@@ -1,11 +1,7 @@
 # Notes
 
 ## Open questions
-1. Should an owner be able to trim a block that another component has claimed? The ticket on trimming
-   lists no such refusal, but the trim would take bytes from a borrower in mid-use, against rule 1.
-   So it's refused as `:claimed`. The owner's own claims don't stop it, since it harms nobody else.
-2. Should an owner be able to trim a frozen block? That ticket lists no such refusal either, but the
-   trim would change what a borrower has checked, against rule 10. So it's refused as `:read_only`.
+None.
 
 ## Rules that must always hold
 1. A block lives, with its bytes intact, until its owner and every claimant have let go. Then its
@@ -75,7 +71,8 @@
 - A trim is refused, in this order, for the same reasons as a free, as `:negative_size`, or as
   `:out_of_bounds` if the size is more than the block has. After those, one that would cut off any
   byte is refused as `:read_only` if the block is frozen, or as `:claimed` if another component has a
-  claim on it. A trim to the present size changes nothing, so those two never refuse it.
+  claim on it. The owner's own claim doesn't stop it. A trim to the present size changes nothing, so
+  those two never refuse it.
 - An address whose position was cut off finds nothing until it's moved back into the block.
 - An address with no limits still has none after a trim. A narrowed one keeps the part of its reach
   that's left, and if none is, it reaches no bytes, at the block's new end. A reach that had no bytes

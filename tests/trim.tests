@@ -165,6 +165,21 @@ test "no byte is cut from a frozen block" {
   expect heap.block(packet)?.size == 4000 and heap.rights(packet)?.is_frozen == true
 }
 
+test "a trim is refused for a freeze first, then for another's claim, and never for the owner's" {
+  var heap = ClaimHeap.new(65_536, secret: 7)
+  encoder = heap.add_component(8192)
+  sender = heap.add_component(8192)
+  packet = heap.allocate(encoder, 4000)
+  heap.claim(encoder, packet)
+  heap.trim(encoder, packet, 3000)
+  heap.claim(sender, packet)
+  expect heap.trim(encoder, packet, 10) fails :claimed
+  heap.freeze(encoder, packet)
+  expect heap.trim(encoder, packet, 10) fails :read_only
+  heap.trim(encoder, packet, 3000)
+  expect charge(heap, encoder) == 3072 and charge(heap, sender) == 3072
+}
+
 test "a limited address can trim, as it can free" {
   var Device { heap, encoder, packet, .. } = new_device()
   heap.trim(encoder, heap.narrow(packet.plus(5), 1).read_only(), 1007)
