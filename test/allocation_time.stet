@@ -1,0 +1,116 @@
+// Checks that the gaps which a component leaves don't slow down allocations, whether they're
+// granted or refused. One that looked through the gaps would be a hundred times slower or more, so
+// the limit can allow for a noisy machine.
+import claimheap { Address, Capacity, ClaimHeap, Component, Refusal }
+
+const max_slowdown = 10
+
+fn check(holds: Bool, what: Str) {
+  if not holds { panic("it isn't true that {what}") }
+}
+
+fn time(work: fn() fails Refusal) -> Duration {
+  start = Clock.monotonic()
+  work()
+  Clock.monotonic() - start
+}
+
+fn has_no_room(edit heap: ClaimHeap, owner: Component, size: Int) -> Bool {
+  _ = heap.allocate(owner, size) catch refusal { return refusal == :no_room }
+  false
+}
+
+// Follows the block with an empty one, so that its gap won't merge with the next.
+fn add_lone_block(edit heap: ClaimHeap, owner: Component, size: Int) -> Address {
+  block = heap.allocate(owner, size)
+  _ = heap.allocate(owner, 0)
+  block
+}
+
+// Returns the time to fill `count` gaps of this size, among as many newer ones that are just too
+// small. The heap then has `unused` bytes, and room for `more` such blocks at its end.
+fn time_among_gaps(size: Int, count: Int, unused: Int, more: Int) -> Duration {
+  var heap = ClaimHeap.new(1 << 27, secret: 7)
+  owner = heap.add_component(1 << 27)
+  pairs = List.filled_by(count, _ => {
+    (add_lone_block(edit heap, owner, size - 16), add_lone_block(edit heap, owner, size))
+  })
+
+  for (_, larger) in pairs { heap.free(owner, larger) }
+  for (smaller, _) in pairs { heap.free(owner, smaller) }
+  check(heap.free_bytes() == (1 << 27) - count * 64, "only the empty blocks are left")
+
+  elapsed = time(() => for _ in 0..count { _ = heap.allocate(owner, size) })
+  check(heap.free_bytes() == unused, "the blocks cost what they should")
+  for _ in 0..more { _ = heap.allocate(owner, size) }
+  check(has_no_room(edit heap, owner, size), "no other gap is that large")
+  check(not has_no_room(edit heap, owner, size - 16), "the smaller gaps can be used")
+  elapsed
+}
+
+// Returns the time for as many allocations in a heap that was filled once, and is empty again.
+fn time_in_empty_heap(size: Int, count: Int) -> Duration {
+  var heap = ClaimHeap.new(1 << 27, secret: 7)
+  owner = heap.add_component(1 << 27)
+  heap.free(owner, heap.allocate(owner, (1 << 27) - 32))
+  time(() => for _ in 0..count { _ = heap.allocate(owner, size) })
+}
+
+// Returns the best time for 10,000 refusals, once a hog has left `count` gaps that are just too
+// small.
+fn time_refusals(capacity: Capacity, size: Int, count: Int) -> Duration {
+  var heap = ClaimHeap.new(capacity, secret: 7)
+  hog = heap.add_component(capacity)
+  victim = heap.add_component(capacity)
+  larger = add_lone_block(edit heap, hog, size)
+  smaller = List.filled_by(count, _ => add_lone_block(edit heap, hog, size - 16))
+  check(heap.free_bytes() == 0, "the hog has filled the heap")
+  heap.free(hog, larger)
+  for block in smaller { heap.free(hog, block) }
+  check(heap.allocate(victim, size).position == larger.position, "the one gap that fits is found")
+  check(heap.free_bytes() == count * (size + 16), "the smaller gaps are left")
+
+  best_of(5, () => time(() => {
+    for _ in 0..10_000 {
+      check(has_no_room(edit heap, victim, size), "no other gap fits")
+    }
+  }))
+}
+
+fn best_of(rounds: Int, timed_round: fn() -> Duration fails Refusal) -> Duration {
+  var best = 1h
+  for _ in 0..rounds { best = min(best, timed_round()) }
+  best
+}
+
+fn compare(name: Str, among_gaps: Duration, usual: Duration) -> Bool {
+  Console.print("{name}: {among_gaps} among many gaps, against {usual}")
+  among_gaps <= usual * max_slowdown
+}
+
+fn main() -> u8 {
+  are_fast = [
+    compare(
+      "63,072 allocations of 1,008 bytes",
+      best_of(3, () => time_among_gaps(1008, 63_072, unused: 64_586_240, more: 0)),
+      best_of(3, () => time_in_empty_heap(1008, 63_072)),
+    ),
+    compare(
+      "16,225 allocations of 4,080 bytes",
+      best_of(3, () => time_among_gaps(4080, 16_225, unused: 66_462_128, more: 1)),
+      best_of(3, () => time_in_empty_heap(4080, 16_225)),
+    ),
+    compare(
+      "10,000 refusals of 1,008 bytes",
+      time_refusals(52_801_072, 1008, 50_000),
+      time_refusals(53_872, 1008, 50),
+    ),
+    compare(
+      "10,000 refusals of 65,520 bytes",
+      time_refusals(655_745_584, 65_520, 10_000),
+      time_refusals(3_343_984, 65_520, 50),
+    ),
+  ]
+
+  if are_fast.has(false) { 1 } else { 0 }
+}
