@@ -23,11 +23,13 @@ None.
 11. Limits and freezing never change who keeps a block alive, or anyone's charge.
 12. A trim leaves the bytes up to the new size where they were, unchanged.
 13. A trim loses no memory: the region's unused bytes rise by just as much as the block's cost falls.
+14. Whatever gaps others leave, my allocation is answered quickly, and is never refused for room while
+    a gap fits.
 
 ## Other rules
 - A quota is a ceiling, and sets no memory aside. So a call that's within its quota can be refused
   for room, when others have filled or fragmented the region.
-- An allocation is never refused for room while a gap fits, even if the search is slow.
+- Of the gaps that fit, an allocation may be given any.
 - A repeated claim costs nothing more, and each needs its own release.
 - A claimant may write, unless the address's limits forbid it or the block is frozen.
 - A component can have up to 4,294,967,295 claims on one block. One more is refused.

@@ -37,9 +37,9 @@ pub spec fn Layout.reserved(self, chunk: Chunk) -> u32 {
   if @gaps.has(chunk) or chunk == nil or chunk == @end { 0 } else { @size(chunk) }
 }
 
-// A gap's header has only its tag and two links.
+// A gap's last word has its size, so it's never a field.
 pub spec fn Layout.has_field(self, chunk: Chunk, field: Field) -> Bool {
-  field < @size(chunk) and (field < 12 or not @gaps.has(chunk))
+  field < @size(chunk) and (field + 4 < @size(chunk) or not @gaps.has(chunk))
 }
 
 // The space is inside the region, and no chunk has any of it.

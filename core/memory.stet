@@ -19,6 +19,16 @@ pub const header_size = 32
 // The offset of a word in a chunk's header.
 pub type Field = Int where 0 <= it < header_size and it % 4 == 0
 
+// Every chunk starts with this field. It has the chunk's size, and flags in the bits below a
+// granule.
+pub const tag: Field = 0
+
+pub inline fn size_in(tag_word: u32) -> u32 {
+  claim result == tag_word - tag_word % granule
+
+  tag_word & 0xffff_fff0
+}
+
 // `is_sound` can't be a claim on the type, since `lend` gives out every byte. The claim on
 // ClaimHeap includes it.
 pub type Memory {

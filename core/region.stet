@@ -1,37 +1,34 @@
-// An allocator that cuts the region into chunks. It's a two-level segregated fit (TLSF): free gaps
-// are kept in a list for each size class, and bitmaps say which lists have any.
+// An allocator that cuts the region into chunks. Free gaps are kept in a list for each size, and
+// gap_tree.stet finds the first gap of each list.
 //
 // Every chunk starts with a 4-byte tag, which has its size and two flags. The rest of a chunk
 // that's in use belongs to the caller. A gap is laid out as
 //
-//     tag | next gap | previous gap | ... | size
+//     tag | next gap | previous gap | left | right | ... | size
 //
 // and the size at its end lets the chunk after it find its start. Two gaps are never adjacent.
 
 import ./chains { Chains }
-import ./class_set { ClassSet }
+import ./gap_tree { GapTrees }
 import ./layout { Layout, Words }
-import ./memory { Chunk, Field, Memory, header_size, nil }
-import ./size_class { SizeClass, class_count, class_of, granule }
+import ./memory { Chunk, Field, Memory, header_size, nil, size_in, tag }
+import ./size_class { granule }
 
 // Positions have 32 bits, and there's a spare granule at each end of the region.
 pub const max_capacity = (1 << 32) - 2 * granule
 
 pub type Capacity = Int where 0 <= it <= max_capacity
 
-const tag: Field = 0
 const next_gap: Field = 4
 const previous_gap = chains.previous_field
 
 const is_gap: u32 = 1
 const follows_gap: u32 = 2
-const size_mask: u32 = 0xffff_fff0
 
 pub type Region {
   pub readonly memory: Memory,
   pub readonly free_bytes: Int = 0,
-  first_gaps: [Chunk; class_count] = [nil; class_count],
-  classes_with_gaps: ClassSet = ClassSet.empty(),
+  first_gaps: GapTrees = GapTrees.empty(),
   gap_lists: ProofOnly<Chains> = proof_only(Chains.empty()),
 }
 
@@ -108,7 +105,7 @@ pub fn Region.reserve(edit self, size: u32) -> Chunk? {
     identical(self, old self)
   }
 
-  chunk = try @find_gap(size)
+  chunk = try @first_gaps.find(@memory, size)
   rest = chunk + size
   end = @open_gap(chunk)
   @start_chunk(chunk, size, end)
@@ -233,7 +230,7 @@ inline fn Region.start_chunk(edit self, chunk: Chunk, size: u32, _end: Chunk) {
   @memory.add_used(chunk, size)
   @memory.set(chunk, tag, size)
   proof chains.stay_linked(@gap_lists, (old self).words(), @words(), next_gap)
-  prove are_listed_by_class(@layout(), @gap_lists)
+  prove are_listed_by_size(@layout(), @gap_lists)
   prove is_tiled(@layout(), chunk +% size)
   prove has_tags(@layout(), @words(), _end)
 }
@@ -276,70 +273,22 @@ inline fn Region.set_follows_gap(edit self, chunk: Chunk, is_after_gap: Bool) {
   )
 }
 
-inline fn size_in(tag_word: u32) -> u32 {
-  claim result == tag_word - tag_word % granule
-
-  tag_word & size_mask
-}
-
-inline fn Region.find_gap(self, size: u32) -> Chunk? {
-  proved require @is_sound() and size > 0
-  claim if result is some(gap) { @layout().is_gap_of(gap, size) } else { not @has_room_for(size) }
-
-  class = class_of(size)
-  var gap = @first_gaps[class]
-  if @size_of(gap) >= size { return gap }
-  proof size_class.higher_classes_are_larger(size)
-  if @classes_with_gaps.first_above(class) is some(higher) { return @first_gaps[higher] }
-
-  prove every each: Chunk {
-    if @layout().is_gap_of(each, size) { @is_at_or_after(each, gap) }
-  } by {
-    chains.first_is_newest(@gap_lists, @words(), next_gap, each)
-  }
-
-  // Plain TLSF gives up here, and so refuses some requests that fit. Only a class of mixed sizes,
-  // from 1 KiB up, has anything to search.
-  while gap != nil {
-    invariant gap == nil or @gap_lists.list_of(gap) is not none
-    invariant every each: Chunk {
-      if @layout().is_gap_of(each, size) { @is_at_or_after(each, gap) }
-    }
-
-    decreases if gap == nil { 0 } else { @gap_lists.time(gap) + 1 }
-
-    if @size_of(gap) >= size { return gap }
-    prove every each: Chunk {
-      if @layout().is_gap_of(each, size) { @is_at_or_after(each, @words().get(gap, next_gap)) }
-    } by {
-      chains.skips_none(@gap_lists, @words(), next_gap, gap, each)
-    }
-
-    gap = @memory.get(gap, next_gap)
-  }
-
-  none
-}
-
 inline fn Region.add_gap(edit self, gap: Chunk, size: u32) {
   proved require @lists_its_gaps() and @layout().is_clear(gap, size) and gap + size <= @layout().end
   claim @lists_its_gaps() and identical(@layout(), (old self).layout().with_gap(gap, size))
   claim @words().get(gap, tag) == size + is_gap and @changed_only_links(old self, gap)
   claim @layout().gap_bytes() == (old self).layout().gap_bytes() + size
 
-  class = class_of(size)
-  next = @first_gaps[class]
   @memory.add_gap(gap, size)
   prove (size | is_gap) == size + is_gap
   @memory.set(gap, tag, size | is_gap)
+  next = @first_gaps.put(edit @memory, gap, size)
   proof chains.stay_linked(@gap_lists, (old self).words(), @words(), next_gap)
-  proof chains.push_keeps_links(@gap_lists, @words(), next_gap, u32(class), gap)
+  proof chains.push_keeps_links(@gap_lists, @words(), next_gap, size, gap)
   @memory.set(gap, next_gap, next)
   @memory.set(gap, previous_gap, nil)
   @memory.set(next, previous_gap, gap)
-  @first_gaps[class] = gap
-  @classes_with_gaps.add(class)
-  @gap_lists = proof_only(@gap_lists.with_first(u32(class), gap))
+  @gap_lists = proof_only(@gap_lists.with_first(size, gap))
 }
 
 inline fn Region.remove_gap(edit self, gap: Chunk, size: u32) {
@@ -351,17 +300,17 @@ inline fn Region.remove_gap(edit self, gap: Chunk, size: u32) {
   next = @memory.get(gap, next_gap)
   previous = @memory.get(gap, previous_gap)
   proof chains.removal_keeps_links(@gap_lists, @words(), next_gap, gap)
-  @memory.remove_gap(gap)
   @gap_lists = proof_only(@gap_lists.without(gap, next))
   @memory.set(next, previous_gap, previous)
   if previous != nil {
     @memory.set(previous, next_gap, next)
-    return
+  } else if next != nil {
+    _ = @first_gaps.put(edit @memory, next, size)
+  } else {
+    @first_gaps.remove(edit @memory, size)
   }
 
-  class = class_of(size)
-  @first_gaps[class] = next
-  if next == nil { @classes_with_gaps.remove(class) }
+  @memory.remove_gap(gap)
 }
 
 // The rest of this file is the vocabulary of the claims above.
@@ -474,34 +423,19 @@ spec fn Region.lists_its_gaps(self) -> Bool {
   @memory.is_sound()
     and @layout().is_spare(nil)
     and @gap_lists.are_linked(@words(), next_gap)
-    and are_listed_by_class(@layout(), @gap_lists)
-    and are_firsts(@first_gaps, @classes_with_gaps, @gap_lists)
+    and are_listed_by_size(@layout(), @gap_lists)
 }
 
-spec fn are_listed_by_class(layout: Layout, lists: Chains) -> Bool {
+spec fn are_listed_by_size(layout: Layout, lists: Chains) -> Bool {
   opaque
 
   every chunk: Chunk {
     if layout.gaps.has(chunk) {
-      lists.list_of(chunk) == size_class.class_number(layout.size(chunk))
+      lists.list_of(chunk) == layout.size(chunk)
     } else {
       lists.list_of(chunk) is none
     }
   }
-}
-
-spec fn are_firsts(first_gaps: [Chunk; class_count], classes: ClassSet, lists: Chains) -> Bool {
-  opaque
-
-  every class: SizeClass {
-    first_gaps[class] == lists.first(u32(class))
-      and classes.has(class) == (first_gaps[class] != nil)
-  }
-}
-
-spec fn Region.is_at_or_after(self, gap: Chunk, at: Chunk) -> Bool {
-  @gap_lists.list_of(gap) == @gap_lists.list_of(at)
-    and (gap == at or @gap_lists.time(gap) < @gap_lists.time(at))
 }
 
 // Apart from this gap's header, nothing has changed but the links of the free lists.

@@ -14,18 +14,34 @@ fn spaces_between(used: [Span], capacity: Int) -> List<Span> {
   spaces
 }
 
-// Returns the gaps on the free lists, after checking their links and the bitmaps.
+// Returns the gaps at or below a place in a tree, after checking their links. The place is for
+// `count` sizes, from `lowest` up.
+fn Region.gaps_under(self, first: Chunk, lowest: Int, count: Int) -> List<Span> {
+  var gaps = List<Span>(), gap = first, previous = nil
+  if first == nil { return gaps }
+  expect lowest <= @size_of(first) < lowest + count * 16
+  while gap != nil {
+    expect @size_of(gap) == @size_of(first) and @get(gap, previous_gap) == previous
+    gaps.push(Span { start: gap, size: @size_of(gap) })
+    (previous, gap) = (gap, @get(gap, next_gap))
+  }
+
+  if count == 1 { return gaps }
+  below = @gaps_under(@get(first, gap_tree.left), lowest, count / 2)
+    + @gaps_under(@get(first, gap_tree.right), lowest + count / 2 * 16, count / 2)
+  expect below.all(span => span.size != @size_of(first))
+  gaps + below
+}
+
+// Returns the gaps on the free lists, after checking the trees and the bitmaps.
 fn Region.listed_gaps(self) -> List<Span> {
-  var gaps = List<Span>()
-  classes = @classes_with_gaps
-  for class, first in @first_gaps {
-    expect ((classes.class_bits[class / 64] >> (class % 64)) & 1) == u64(first != nil)
-    var gap = first, previous = nil
-    while gap != nil {
-      expect class_of(@size_of(gap)) == class and @get(gap, previous_gap) == previous
-      gaps.push(Span { start: gap, size: @size_of(gap) })
-      (previous, gap) = (gap, @get(gap, next_gap))
-    }
+  var gaps = List<Span>(), lowest = 0
+  classes = @first_gaps.classes_with_gaps
+  for class, root in @first_gaps.roots {
+    expect ((classes.class_bits[class / 64] >> (class % 64)) & 1) == u64(root != nil)
+    count = 1 << max(class / 32 - 1, 0)
+    gaps.append(@gaps_under(root, lowest, count))
+    lowest += count * 16
   }
 
   for word, bits in classes.class_bits {
@@ -69,6 +85,35 @@ fn take_random_steps(seed: u32, shrinks: Bool) {
 
     expect region.listed_gaps() == spaces_between(used, capacity)
     expect region.free_bytes == capacity - used.sum(span => span.size)
+  }
+}
+
+// A class has 2 sizes from 1 KiB up, 8 from 4 KiB and 32 from 16 KiB.
+test "a gap that fits is found among many of nearly its size" (seed: u32) {
+  var rng = random.new(seed)
+  lowest = 1024 << rng.below(5)
+  sizes = List.filled_by(40, _ => lowest + 16 * rng.below(lowest / 512 + 1))
+  capacity = sizes.sum() + 16 * sizes.size
+  var region = Region.new(capacity), used = List<Span>()
+
+  // A granule after each chunk keeps their gaps apart, until it's released too.
+  for size in sizes.flat_map(size => [size, 16]) {
+    used.push(Span { start: try region.reserve(u32(size)), size })
+  }
+
+  for _ in 0..100 {
+    if not used.is_empty() and rng.chance(0.7) {
+      at = rng.below(used.size)
+      if used[at].size > 16 or rng.chance(0.1) { region.release(u32(used.swap_remove(at).start)) }
+    } else {
+      size = lowest + 16 * rng.below(lowest / 512 + 1)
+      reserved = region.reserve(u32(size))
+      expect (reserved is not none)
+        == spaces_between(used, capacity).any(space => space.size >= size)
+      if reserved is some(chunk) { used.push(Span { start: chunk, size }) }
+    }
+
+    expect region.listed_gaps() == spaces_between(used, capacity)
   }
 }
 

@@ -8,12 +8,16 @@ pub const class_count = 768
 
 pub type SizeClass = Int where 0 <= it < class_count
 
+pub type Height = Int where 0 <= it <= 22
+
+// The sizes in a class differ in just this many of the last bits of their numbers of granules.
+pub inline fn height_of(size: u32) -> Height { ((size >> 4) | 32).bit_width() - 6 }
+
 pub fn class_of(size: u32) -> SizeClass {
   claim result == class_number(size)
 
-  granules = size >> 4
-  shift = (granules | 32).bit_width() - 6
-  shift * 32 + Int(granules >> shift)
+  height = height_of(size)
+  height * 32 + Int(size >> (height + 4))
 }
 
 // The same, in a form that keeps the bit tricks out of the allocator's proofs.
