@@ -7,9 +7,16 @@
 // on its right. The gap's own size may be any that leads to it. Below 1 KiB a tree is just its
 // root.
 
+part proofs/gap_tree
+
+import cost
 import ./class_set { ClassSet }
+import ./gap_forest { GapForest }
+import ./layout { Layout, Words }
 import ./memory { Chunk, Field, Memory, nil, size_in, tag }
-import ./size_class { Height, SizeClass, class_count, class_of, height_of }
+import ./size_class {
+  Height, SizeClass, class_count, class_height, class_number, class_of, granule, height_of, prefix,
+}
 
 // Only a gap above height 0 has these, so the smallest gaps needn't have room for them.
 pub const left: Field = 12
@@ -18,6 +25,7 @@ pub const right: Field = 16
 pub type GapTrees {
   pub readonly roots: [Chunk; class_count] = [nil; class_count],
   pub readonly classes_with_gaps: ClassSet = ClassSet.empty(),
+  pub readonly forest: ProofOnly<GapForest> = proof_only(GapForest.empty()),
 }
 
 // A place in a class's tree, with the gap that's there or nil, and the field of the parent that
@@ -25,23 +33,51 @@ pub type GapTrees {
 // `height` bits of their numbers of granules.
 type Link { class: SizeClass, height: Height, parent: Chunk, field: Field, gap: Chunk }
 
-pub fn GapTrees.empty() -> GapTrees { GapTrees {} }
+pub fn GapTrees.empty() -> GapTrees {
+  claim identical(result.forest, GapForest.empty()) and result.is_sound()
+
+  GapTrees {}
+}
 
 // Returns a gap of at least this size, or none if there isn't one.
 pub inline fn GapTrees.find(self, memory: Memory, size: u32) -> Chunk? {
-  // The largest gap of a class is somewhere on the path that keeps to the right.
-  var link = @root(size)
-  while link.gap != nil {
-    if size_of(memory, link.gap) >= size { return link.gap }
-    if link.height == 0 { break }
-    link = link.last_child(memory)
+  proved require @are_in(memory) and size > 0
+  claim if result is some(gap) {
+    @forest.size(gap) >= size
+  } else {
+    every gap: Chunk { @forest.size(gap) < size }
   }
 
+  claim cost.steps() <= class_height(size) + 1
+
+  var link = @root(size)
+  prove @leads_to_a_fit(link.gap, size) by { root_leads_to_a_fit(self, size) }
+
+  // The largest gap of a class is somewhere on the path that keeps to the right.
+  while link.gap != nil {
+    invariant link.is_in(@forest) and link.class == class_number(size)
+    invariant @leads_to_a_fit(link.gap, size)
+    invariant cost.steps() + link.height <= class_height(size)
+    decreases link.height
+
+    if size_of(memory, link.gap) >= size { return link.gap }
+    proof last_child_leads_to_a_fit(self, link.gap, size)
+    if link.height == 0 { break }
+    link = @last_child(memory, link)
+  }
+
+  proof only_higher_classes_fit(self, size)
   @roots[try @classes_with_gaps.first_above(link.class)]
 }
 
 // Makes a gap the first of its size, and returns the one that was, or nil.
 pub inline fn GapTrees.put(edit self, edit memory: Memory, gap: Chunk, size: u32) -> Chunk {
+  proved require @are_in(memory) and not @forest.has(gap)
+  proved require gap != nil and memory.layout.gaps.has(gap) and memory.layout.size(gap) == size
+  claim @are_in(memory) and changed_only_children(old memory, memory)
+  claim result == (old @forest).first(size) and @forest.first(size) == gap
+  claim @forest.differs_only_at(old @forest, size)
+
   link = @search(memory, size)
   @replace(edit memory, link, gap)
   link.gap
@@ -50,28 +86,51 @@ pub inline fn GapTrees.put(edit self, edit memory: Memory, gap: Chunk, size: u32
 // Takes out the gap of this size. Any leaf below it can take its place, since their sizes agree on
 // the bits that led there.
 pub inline fn GapTrees.remove(edit self, edit memory: Memory, size: u32) {
+  proved require @are_in(memory) and @forest.first(size) != nil
+  claim @are_in(memory) and changed_only_children(old memory, memory)
+  claim @forest.first(size) == nil and @forest.differs_only_at(old @forest, size)
+
   link = @search(memory, size)
-  leaf = link.find_leaf(memory)
-  @point(edit memory, leaf, nil)
+  leaf = @find_leaf(memory, link)
+  @cut(edit memory, leaf)
   if leaf.gap != link.gap { @replace(edit memory, link, leaf.gap) }
 }
 
 // Returns the link to the gap of this size, or to where one would go.
 inline fn GapTrees.search(self, memory: Memory, size: u32) -> Link {
+  proved require @are_in(memory) and size % granule == 0
+  claim result.is_toward(@forest, size) and result.gap == @forest.first(size)
+
+  spec wanted = @forest.first(size)
   var link = @root(size)
   while link.height > 0 and link.gap != nil and size_of(memory, link.gap) != size {
-    link = link.child(memory, if (size >> (link.height + 3)) % 2 == 0 { left } else { right })
+    invariant link.is_toward(@forest, size)
+    invariant wanted == nil or @forest.height(wanted) <= link.height
+    decreases link.height
+
+    proof size_class.a_prefix_halves(size, link.height - 1)
+    prove prefix(size, link.height - 1) == size >> (link.height + 3)
+    link = @child(memory, link, if (size >> (link.height + 3)) % 2 == 0 { left } else { right })
   }
 
+  proof if wanted != nil { gap_forest.has_ancestors(@forest, wanted, link.height) }
   link
 }
 
-// Returns the link to a leaf at or below this link's gap.
-inline fn Link.find_leaf(self, memory: Memory) -> Link {
-  var link = self
+// Returns the link to a leaf at or below a link's gap.
+inline fn GapTrees.find_leaf(self, memory: Memory, top: Link) -> Link {
+  proved require @are_in(memory) and top.is_in(@forest) and top.gap != nil
+  claim result.is_in(@forest) and @forest.is_under(result.gap, top.gap)
+  claim @forest.last_child(result.gap) == nil
+
+  var link = top
   while link.height > 0 {
-    lower = link.last_child(memory)
+    invariant link.is_in(@forest) and @forest.is_under(link.gap, top.gap)
+    decreases link.height
+
+    lower = @last_child(memory, link)
     if lower.gap == nil { break }
+    proof gap_forest.last_child_stays_under(@forest, link.gap, top.gap)
     link = lower
   }
 
@@ -80,15 +139,44 @@ inline fn Link.find_leaf(self, memory: Memory) -> Link {
 
 // Puts a gap in a link's place, over the same children.
 inline fn GapTrees.replace(edit self, edit memory: Memory, link: Link, gap: Chunk) {
+  spec size = (old memory).layout.size(gap)
+  proved require @are_in(memory) and link.is_toward(@forest, size)
+  proved require gap != nil and memory.layout.gaps.has(gap) and not @forest.has(gap)
+  proved require @forest.first(size) == nil or @forest.first(size) == link.gap
+  claim @are_in(memory) and changed_only_children(old memory, memory)
+  claim identical(@forest, (old @forest).with_gap(gap, size, link.height))
+
+  proof replacement_is_stored(@forest, memory.layout, memory.words, link, gap)
   if link.height > 0 {
     memory.set(gap, left, if link.gap == nil { nil } else { memory.get(link.gap, left) })
     memory.set(gap, right, if link.gap == nil { nil } else { memory.get(link.gap, right) })
   }
 
   @point(edit memory, link, gap)
+  @forest = proof_only(@forest.with_gap(gap, size, link.height))
+  proof roots_follow(old self, self, link, gap)
+}
+
+inline fn GapTrees.cut(edit self, edit memory: Memory, leaf: Link) {
+  proved require @are_in(memory) and leaf.is_in(@forest)
+  proved require leaf.gap != nil and @forest.last_child(leaf.gap) == nil
+  claim @are_in(memory) and changed_only_children(old memory, memory)
+  claim identical(@forest, (old @forest).without_leaf(leaf.gap))
+
+  proof cut_is_stored(@forest, memory.layout, memory.words, leaf)
+  @point(edit memory, leaf, nil)
+  @forest = proof_only(@forest.without_leaf(leaf.gap))
+  proof roots_follow(old self, self, leaf, nil)
 }
 
 inline fn GapTrees.point(edit self, edit memory: Memory, link: Link, gap: Chunk) {
+  proved require memory.is_sound()
+  proved require link.parent == nil or memory.layout.has_field(link.parent, link.field)
+  claim memory.is_sound() and identical(memory.layout, (old memory).layout)
+  claim identical(memory.words, link.pointed((old memory).words, gap))
+  claim memory.has_payloads_of(old memory)
+  claim @has_roots_of(old self, link, gap) and identical(@forest, old @forest)
+
   if link.parent != nil {
     memory.set(link.parent, link.field, gap)
     return
@@ -103,17 +191,164 @@ inline fn GapTrees.point(edit self, edit memory: Memory, link: Link, gap: Chunk)
 }
 
 inline fn GapTrees.root(self, size: u32) -> Link {
+  proved require @is_sound()
+  claim result.is_toward(@forest, size) and result.height == class_height(size)
+  claim result.class == class_number(size)
+
   class = class_of(size)
   Link { class, height: height_of(size), parent: nil, field: left, gap: @roots[class] }
 }
 
-inline fn Link.child(self, memory: Memory, field: Field) -> Link {
-  Link { class: @class, height: @height - 1, parent: @gap, field, gap: memory.get(@gap, field) }
+inline fn GapTrees.child(self, memory: Memory, link: Link, field: Field) -> Link {
+  proved require @are_in(memory) and link.is_in(@forest) and link.gap != nil and link.height > 0
+  proved require field == left or field == right
+  claim result.is_in(@forest)
+  claim result == Link { ..link, height: link.height - 1, parent: link.gap, field, gap: result.gap }
+
+  Link {
+    ..link,
+    height: link.height - 1,
+    parent: link.gap,
+    field,
+    gap: memory.get(link.gap, field),
+  }
 }
 
 // Leads to the right child if there is one, and otherwise to the left.
-inline fn Link.last_child(self, memory: Memory) -> Link {
-  @child(memory, if memory.get(@gap, right) == nil { left } else { right })
+inline fn GapTrees.last_child(self, memory: Memory, link: Link) -> Link {
+  proved require @are_in(memory) and link.is_in(@forest) and link.gap != nil and link.height > 0
+  claim result.is_in(@forest) and result.gap == @forest.last_child(link.gap)
+  claim result.class == link.class and result.height == link.height - 1
+
+  @child(memory, link, if memory.get(link.gap, right) == nil { left } else { right })
 }
 
-inline fn size_of(memory: Memory, gap: Chunk) -> u32 { size_in(memory.get(gap, tag)) }
+inline fn size_of(memory: Memory, gap: Chunk) -> u32 {
+  proved require memory.is_sound() and memory.layout.gaps.has(gap)
+  claim result == memory.words.get(gap, tag) / granule * granule
+
+  size_in(memory.get(gap, tag))
+}
+
+// The rest of this file is the vocabulary of the claims above.
+
+pub spec fn GapTrees.are_in(self, memory: Memory) -> Bool {
+  @is_sound()
+    and memory.is_sound()
+    and have_sizes(memory.layout, memory.words)
+    and are_stored(@forest, memory.layout, memory.words)
+}
+
+pub spec fn GapTrees.is_sound(self) -> Bool {
+  @forest.is_sound() and are_roots(@roots, @classes_with_gaps, @forest)
+}
+
+spec fn are_roots(roots: [Chunk; class_count], classes: ClassSet, forest: GapForest) -> Bool {
+  opaque
+
+  every class: SizeClass {
+    roots[class] == forest.at(root_height(class), class - 32 * root_height(class))
+      and classes.has(class) == (roots[class] != nil)
+  }
+}
+
+spec fn root_height(class: Int) -> Int { max(class / 32 - 1, 0) }
+
+// Each gap's tag has its size.
+pub spec fn have_sizes(layout: Layout, words: Words) -> Bool {
+  opaque
+
+  every gap: Chunk {
+    if layout.gaps.has(gap) { words.get(gap, tag) / granule * granule == layout.size(gap) }
+  }
+}
+
+// The gaps have the links of just these trees.
+pub spec fn are_stored(forest: GapForest, layout: Layout, words: Words) -> Bool {
+  opaque
+
+  every gap: Chunk {
+    if forest.has(gap) {
+      layout.gaps.has(gap)
+        and layout.size(gap) == forest.size(gap)
+        and (forest.height(gap) == 0
+          or (words.get(gap, left) == forest.child(gap, 0)
+            and words.get(gap, right) == forest.child(gap, 1)))
+    }
+  }
+}
+
+spec fn Link.prefix(self, forest: GapForest) -> Int {
+  if @parent == nil { return @class - 32 * @height }
+  2 * forest.prefix_of(@parent) + if @field == left { 0 } else { 1 }
+}
+
+spec fn Link.is_in(self, forest: GapForest) -> Bool {
+  @gap == forest.at(@height, @prefix(forest))
+    and if @parent == nil {
+      @height == root_height(@class)
+    } else {
+      forest.has(@parent)
+        and forest.height(@parent) == @height + 1
+        and (@field == left or @field == right)
+    }
+}
+
+// A search for this size passes through the link.
+spec fn Link.is_toward(self, forest: GapForest, size: u32) -> Bool {
+  @is_in(forest) and @prefix(forest) == prefix(size, @height)
+}
+
+// The headers, once the link points to this gap.
+spec fn Link.pointed(self, words: Words, gap: Chunk) -> Words {
+  if @parent == nil { words } else { words.set(@parent, @field, gap) }
+}
+
+// It has the same roots, but that the link points to this gap.
+spec fn GapTrees.has_roots_of(self, before: GapTrees, link: Link, gap: Chunk) -> Bool {
+  every class: SizeClass {
+    if link.parent == nil and class == link.class {
+      @roots[class] == gap and @classes_with_gaps.has(class) == (gap != nil)
+    } else {
+      @roots[class] == before.roots[class]
+        and @classes_with_gaps.has(class) == before.classes_with_gaps.has(class)
+    }
+  }
+}
+
+// If the size's own class has a gap that fits, then `top` does, or that gap is under it.
+spec fn GapTrees.leads_to_a_fit(self, top: Chunk, size: u32) -> Bool {
+  every gap: Chunk {
+    if @forest.size(gap) >= size and class_number(@forest.size(gap)) == class_number(size) {
+      @forest.size(top) >= size or @forest.is_under(gap, top)
+    }
+  }
+}
+
+// Nothing has changed but the links from gaps to their children.
+pub spec fn changed_only_children(before: Memory, after: Memory) -> Bool {
+  identical(after.layout, before.layout) and after.has_payloads_of(before) and every chunk: Chunk {
+    every field: Field {
+      if field < left or not before.layout.gaps.has(chunk) {
+        after.words.get(chunk, field) == before.words.get(chunk, field)
+      }
+    }
+  }
+}
+
+// A change that leaves the gaps' tags and children alone doesn't disturb the trees.
+pub proof fn stay_in(trees: GapTrees, before: Memory, after: Memory) {
+  require trees.are_in(before) and after.is_sound()
+  require every gap: Chunk {
+    if after.layout.gaps.has(gap) or trees.forest.has(gap) {
+      before.layout.gaps.has(gap)
+        and after.layout.gaps.has(gap)
+        and after.layout.size(gap) == before.layout.size(gap)
+        and after.words.get(gap, tag) == before.words.get(gap, tag)
+        and after.words.get(gap, left) == before.words.get(gap, left)
+        and after.words.get(gap, right) == before.words.get(gap, right)
+    }
+  }
+
+  claim trees.are_in(after)
+}

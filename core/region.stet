@@ -9,6 +9,7 @@
 // and the size at its end lets the chunk after it find its start. Two gaps are never adjacent.
 
 import ./chains { Chains }
+import ./gap_forest { GapForest }
 import ./gap_tree { GapTrees }
 import ./layout { Layout, Words }
 import ./memory { Chunk, Field, Memory, header_size, nil, size_in, tag }
@@ -70,6 +71,7 @@ pub inline fn Region.set(edit self, chunk: Chunk, field: Field, value: u32) {
   claim identical(@words(), (old self).words().set(chunk, field, value))
 
   @memory.set(chunk, field, value)
+  proof lists_survive(old self, self)
 }
 
 pub inline fn Region.zero_payload(edit self, chunk: Chunk, size: u32) {
@@ -105,7 +107,7 @@ pub fn Region.reserve(edit self, size: u32) -> Chunk? {
     identical(self, old self)
   }
 
-  chunk = try @first_gaps.find(@memory, size)
+  chunk = try @find_gap(size)
   rest = chunk + size
   end = @open_gap(chunk)
   @start_chunk(chunk, size, end)
@@ -165,6 +167,7 @@ inline fn Region.open_chunk(edit self, chunk: Chunk) {
   claim @reserved(chunk) == 0 and @differs_only_at(old self, chunk)
 
   @memory.remove_used(chunk)
+  proof lists_survive(old self, self)
 }
 
 // Opens a hole where the chunk had more than `size` bytes.
@@ -177,6 +180,9 @@ inline fn Region.open_tail(edit self, chunk: Chunk, size: u32) {
   flag = @memory.get(chunk, tag) & follows_gap
   @memory.shrink_used(chunk, size)
   @memory.set(chunk, tag, size + flag)
+  proof lists_survive(old self, self)
+  prove is_tiled(@layout(), chunk +% size)
+  prove has_tags(@layout(), @words(), chunk +% (old self).reserved(chunk))
 }
 
 // Takes in any gap that follows the hole, and returns where the hole then ends. The chunk after a
@@ -229,8 +235,7 @@ inline fn Region.start_chunk(edit self, chunk: Chunk, size: u32, _end: Chunk) {
 
   @memory.add_used(chunk, size)
   @memory.set(chunk, tag, size)
-  proof chains.stay_linked(@gap_lists, (old self).words(), @words(), next_gap)
-  prove are_listed_by_size(@layout(), @gap_lists)
+  proof lists_survive(old self, self)
   prove is_tiled(@layout(), chunk +% size)
   prove has_tags(@layout(), @words(), _end)
 }
@@ -273,6 +278,21 @@ inline fn Region.set_follows_gap(edit self, chunk: Chunk, is_after_gap: Bool) {
   )
 }
 
+inline fn Region.find_gap(self, size: u32) -> Chunk? {
+  proved require @is_sound() and size > 0
+  claim if result is some(gap) { @layout().is_gap_of(gap, size) } else { not @has_room_for(size) }
+
+  prove every gap: Chunk {
+    if @layout().gaps.has(gap) {
+      @first_gaps.forest.size(@gap_lists.first(@layout().size(gap))) == @layout().size(gap)
+    }
+  } by {
+    chains.first_is_newest(@gap_lists, @words(), next_gap, gap)
+  }
+
+  @first_gaps.find(@memory, size)
+}
+
 inline fn Region.add_gap(edit self, gap: Chunk, size: u32) {
   proved require @lists_its_gaps() and @layout().is_clear(gap, size) and gap + size <= @layout().end
   claim @lists_its_gaps() and identical(@layout(), (old self).layout().with_gap(gap, size))
@@ -282,13 +302,17 @@ inline fn Region.add_gap(edit self, gap: Chunk, size: u32) {
   @memory.add_gap(gap, size)
   prove (size | is_gap) == size + is_gap
   @memory.set(gap, tag, size | is_gap)
+  prove @first_gaps.are_in(@memory)
   next = @first_gaps.put(edit @memory, gap, size)
+  spec planted = @memory
   proof chains.stay_linked(@gap_lists, (old self).words(), @words(), next_gap)
   proof chains.push_keeps_links(@gap_lists, @words(), next_gap, size, gap)
   @memory.set(gap, next_gap, next)
   @memory.set(gap, previous_gap, nil)
   @memory.set(next, previous_gap, gap)
   @gap_lists = proof_only(@gap_lists.with_first(size, gap))
+  proof gap_tree.stay_in(@first_gaps, planted, @memory)
+  prove are_listed_by_size(@layout(), @gap_lists) and are_firsts(@first_gaps.forest, @gap_lists)
 }
 
 inline fn Region.remove_gap(edit self, gap: Chunk, size: u32) {
@@ -302,15 +326,23 @@ inline fn Region.remove_gap(edit self, gap: Chunk, size: u32) {
   proof chains.removal_keeps_links(@gap_lists, @words(), next_gap, gap)
   @gap_lists = proof_only(@gap_lists.without(gap, next))
   @memory.set(next, previous_gap, previous)
-  if previous != nil {
-    @memory.set(previous, next_gap, next)
-  } else if next != nil {
-    _ = @first_gaps.put(edit @memory, next, size)
-  } else {
-    @first_gaps.remove(edit @memory, size)
+  if previous != nil { @memory.set(previous, next_gap, next) }
+  spec unlinked = @memory
+  proof gap_tree.stay_in(@first_gaps, old @memory, @memory)
+  if previous == nil {
+    if next == nil {
+      @first_gaps.remove(edit @memory, size)
+    } else {
+      _ = @first_gaps.put(edit @memory, next, size)
+    }
   }
 
+  prove are_firsts(@first_gaps.forest, @gap_lists) and not @first_gaps.forest.has(gap)
+  proof chains.stay_linked(@gap_lists, unlinked.words, @words(), next_gap)
+
+  spec unplanted = @memory
   @memory.remove_gap(gap)
+  proof gap_tree.stay_in(@first_gaps, unplanted, @memory)
 }
 
 // The rest of this file is the vocabulary of the claims above.
@@ -424,6 +456,14 @@ spec fn Region.lists_its_gaps(self) -> Bool {
     and @layout().is_spare(nil)
     and @gap_lists.are_linked(@words(), next_gap)
     and are_listed_by_size(@layout(), @gap_lists)
+    and @first_gaps.are_in(@memory)
+    and are_firsts(@first_gaps.forest, @gap_lists)
+}
+
+spec fn are_firsts(forest: GapForest, lists: Chains) -> Bool {
+  opaque
+
+  every size: u32 { forest.first(size) == lists.first(size) }
 }
 
 spec fn are_listed_by_size(layout: Layout, lists: Chains) -> Bool {
@@ -449,4 +489,24 @@ spec fn Region.changed_only_links(self, before: Region, gap: Chunk) -> Bool {
         }
       }
     }
+}
+
+// A change to chunks that are in use leaves the gaps listed.
+proof fn lists_survive(before: Region, after: Region) {
+  require before.lists_its_gaps() and after.memory.is_sound() and after.layout().is_spare(nil)
+  require identical(after.first_gaps, before.first_gaps)
+  require identical(after.gap_lists, before.gap_lists)
+  require identical(after.layout().gaps, before.layout().gaps)
+  require every gap: Chunk {
+    if before.layout().gaps.has(gap) {
+      after.layout().size(gap) == before.layout().size(gap) and every field: Field {
+        after.words().get(gap, field) == before.words().get(gap, field)
+      }
+    }
+  }
+
+  claim after.lists_its_gaps()
+
+  chains.stay_linked(before.gap_lists, before.words(), after.words(), next_gap)
+  gap_tree.stay_in(before.first_gaps, before.memory, after.memory)
 }

@@ -11,7 +11,11 @@ pub type SizeClass = Int where 0 <= it < class_count
 pub type Height = Int where 0 <= it <= 22
 
 // The sizes in a class differ in just this many of the last bits of their numbers of granules.
-pub inline fn height_of(size: u32) -> Height { ((size >> 4) | 32).bit_width() - 6 }
+pub inline fn height_of(size: u32) -> Height {
+  claim result == class_height(size)
+
+  ((size >> 4) | 32).bit_width() - 6
+}
 
 pub fn class_of(size: u32) -> SizeClass {
   claim result == class_number(size)
@@ -20,29 +24,54 @@ pub fn class_of(size: u32) -> SizeClass {
   height * 32 + Int(size >> (height + 4))
 }
 
-// The same, in a form that keeps the bit tricks out of the allocator's proofs.
-pub spec fn class_number(size: u32) -> u32 {
+// The same, in forms that keep the bit tricks out of the allocator's proofs.
+pub spec fn class_height(size: u32) -> Height {
   opaque
 
-  claim result < class_count
+  claim (result > 0) == (size >= 1024)
 
-  granules = size >> 4
-  shift = (granules | 32).bit_width() - 6
-  u32(shift * 32 + (granules >> shift))
+  ((size >> 4) | 32).bit_width() - 6
+}
+
+pub spec fn class_number(size: u32) -> Int {
+  class_height(size) * 32 + prefix(size, class_height(size))
+}
+
+// A size's number of granules, without its last `height` bits.
+pub spec fn prefix(size: u32, height: Height) -> u32 {
+  opaque
+
+  claim if height == 0 { result == size / granule }
+  claim (height < class_height(size)) == (result >= 64)
+  claim (height <= class_height(size)) == (height == 0 or result >= 32)
+
+  size >> (height + 4)
+}
+
+pub proof fn a_prefix_halves(size: u32, height: Height) {
+  require height < 22
+  claim prefix(size, height + 1) == prefix(size, height) / 2
+}
+
+// Two searches that are at the same place came the same way.
+pub proof fn paths_only_diverge(a: u32, b: u32, low: Height, high: Height) {
+  require low <= high and prefix(a, low) == prefix(b, low)
+  claim prefix(a, high) == prefix(b, high)
+
+  if low < high {
+    paths_only_diverge(a, b, low, high - 1)
+    a_prefix_halves(a, high - 1)
+    a_prefix_halves(b, high - 1)
+  }
+}
+
+pub proof fn a_higher_prefix_is_larger(a: u32, b: u32, height: Height) {
+  claim if prefix(a, height) > prefix(b, height) { a > b }
 }
 
 // The allocator takes a gap from any class above the request's own without looking at its size.
 pub proof fn a_higher_class_is_larger(gap: u32, wanted: u32) {
-  claim if class_of(gap) > class_of(wanted) { gap > wanted } by bits
-}
-
-pub proof fn higher_classes_are_larger(wanted: u32) {
-  claim every gap: u32 {
-    (class_number(gap) <= class_number(wanted) or gap > wanted)
-      and (class_number(gap) >= class_number(wanted) or gap < wanted)
-  } by {
-    a_higher_class_is_larger(gap, wanted)
-  }
+  claim if class_number(gap) > class_number(wanted) { gap > wanted } by bits
 }
 
 test class_of {
