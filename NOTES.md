@@ -25,6 +25,7 @@ None.
 13. A trim loses no memory: the region's unused bytes rise by just as much as the block's cost falls.
 14. Whatever gaps others leave, my allocation is answered quickly, and is never refused for room while
     a gap fits.
+15. Once a heap is made, filling it needs no more of the system's memory.
 
 ## Other rules
 - A quota is a ceiling, and sets no memory aside. So a call that's within its quota can be refused

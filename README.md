@@ -43,7 +43,7 @@ Your program is the *host*. It keeps the heap, and passes the right `Component` 
 
 | For the host alone | What it does |
 |-|-|
-| `ClaimHeap.new(capacity, secret)` | Makes a region of up to 4 GiB less 32 bytes. |
+| `ClaimHeap.new(capacity, secret)` | Makes a region of up to 4 GiB less 32 bytes, and takes all of its memory from the system at once. |
 | `add_component(quota)` | Adds a component. A quota is a ceiling, and sets no memory aside. |
 | `remove_component(component)` | Frees its blocks and releases its claims. |
 | `blocks()` | Says who keeps each block alive, by addresses with no limits. |
@@ -107,7 +107,11 @@ A component pays once for each block that it keeps alive, as owner, claimant or 
 
 Blocks and claim records share the region. Outside it are an index of 1.2% of the capacity, 3 KB of free lists and the table of components.
 
+`ClaimHeap.new` writes to all of the region and its index, so a device that can't back a heap finds out then, and filling it needs no more memory. Only the host's `add_component`, and the lists that `block` and `blocks` return, take any later. The pages aren't locked, so a system with swap may still move them out.
+
 ## Speed
+Making a heap takes time in proportion to its capacity: from 15 to 200 ms for 256 MiB, depending on how readily the system supplies pages.
+
 Finding a block from an address takes constant time. Finding a component's claim on it takes at most one step more than log2 of the most components there have been at once, rounded up. Removing a component does that once for each of its claims, and constant work for each of its blocks, whatever their sizes. `trim` takes constant time. `allocate` takes constant time plus the zeroing, except that for a block of about 1 KiB or more, when no clearly larger gap is left, it looks through the gaps of nearly that size. Another component can leave many of those, even in a region that's nearly all unused. In one of 128 MiB, each call can then take over a millisecond.
 
 These are from bench/main.stet (`stet build bench/main.stet -o tmp/bench && tmp/bench`), on one x86-64 core, with blocks of 16 to 512 bytes used in random order. The larger heap mostly waits for memory.

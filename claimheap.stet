@@ -97,9 +97,12 @@ pub unique type ClaimHeap { accounts: Accounts, store: Store }
     }
   }
 
-// Makes a heap whose blocks and claim records can add up to `capacity` bytes. The secret should be
-// a large random number, drawn anew for each heap. Heaps with the same one accept each other's
-// addresses and handles, so a component that knew it could forge them with a heap of its own.
+// Makes a heap whose blocks and claim records can add up to `capacity` bytes. It takes all of that
+// memory from the system now, in time proportional to the capacity.
+//
+// The secret should be a large random number, drawn anew for each heap. Heaps with the same one
+// accept each other's addresses and handles, so a component that knew it could forge them with a
+// heap of its own.
 pub fn ClaimHeap.new(capacity: Capacity, secret: Int) -> ClaimHeap {
   claim every component: Component { not result.has(component) }
   claim every target: Address { not result.is_live(target) }

@@ -25,7 +25,12 @@ pub fn BlockIndex.new(capacity: Capacity) -> BlockIndex {
   claim every block: Chunk { result.size(block) == 0 }
 
   pages = (granule + capacity).ceil_div(page_size)
-  BlockIndex { starts: List.filled(pages, u64(0)), overhangs: List.filled(pages, nil) }
+
+  // `filled_by` writes each item, so the memory is taken now. `filled` would only reserve it.
+  BlockIndex {
+    starts: List.filled_by(pages, _ => u64(0)),
+    overhangs: List.filled_by(pages, _ => nil),
+  }
 }
 
 // The size of the live block that starts here, or 0 if none does.

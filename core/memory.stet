@@ -67,7 +67,8 @@ pub fn Memory.new(end: Chunk) -> Memory {
   claim result.is_sound() and identical(result.layout, Layout.empty(end))
   claim result.layout.gap_bytes() == 0
 
-  Memory { bytes: List.filled(Int(end) + granule, u8(0)), layout: proof_only(Layout.empty(end)) }
+  // The system wouldn't supply a page of zeros until a component first wrote to it.
+  Memory { bytes: List.filled(Int(end) + granule, u8(0xff)), layout: proof_only(Layout.empty(end)) }
 }
 
 pub inline fn Memory.get(self, chunk: Chunk, field: Field) -> u32 {
