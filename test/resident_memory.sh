@@ -7,7 +7,7 @@ if [ ! -r /proc/self/smaps_rollup ]; then
   exit 0
 fi
 
-stet build test/programs/resident_memory.stet -o tmp/resident_memory
+stet build bench/resident_memory.stet -o tmp/resident_memory
 for capacity in 3000000 40000000 268435456; do
   for block_size in 0 1000 65504 $((capacity - 32)); do
     tmp/resident_memory $capacity $block_size

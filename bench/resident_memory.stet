@@ -1,5 +1,5 @@
 // Makes a heap and fills it with blocks of one size, and watches the process's memory. An earlier
-// heap's memory could be reused, so ../resident_memory.sh runs this anew for each.
+// heap's memory could be reused, so test/resident_memory.sh runs this anew for each.
 import claimheap { Capacity, ClaimHeap, block_cost }
 import io
 
