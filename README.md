@@ -142,7 +142,7 @@ These hold in every state that a heap can reach, whatever the components pass in
 - **Addresses.** An address finds its own block from anywhere inside it, and `plus` moves it by just the offset. It has that block's serial number, and finds no block that has a different one. Each new block takes the next number. So an address finds nothing once its block is gone, or when it's moved into another block, unless the heap has made 2^64 blocks and the numbers have wrapped.
 - **Other heaps.** No address or handle works in two heaps whose secrets differ.
 - **Who keeps a block.** `block` and `blocks` name the owner and every claimant, with its number of claims, and nobody else. `blocks` has every live block.
-- **No panics.** No call panics, apart from `add_component`. Indexes and sums are still checked at run time, but those checks are proved never to fail.
+- **No panics.** No call panics, apart from `add_component`. Indexes and sums are still checked at run time, but those checks are proved never to fail. So a host's module that begins `must not panic` can make every other call. Call `add_component` from a module without that line.
 - **Calls end.** `allocate`, `free`, `trim`, `freeze`, `claim`, `release`, `read`, `write`, `narrow` and `remove_component` always end, and take no memory from the system.
 
 ### What the proofs leave out

@@ -26,7 +26,8 @@ pub type Account {
 pub fn Account.can_afford(self, cost: Int) -> Bool { cost <= @quota - @charge }
 
 pub fn Account.pay(edit self, cost: Size) {
-  proved require @can_afford(cost)
+  // A host under `must not panic` couldn't use this if it called `can_afford`.
+  proved require cost <= @quota - @charge
 
   @charge += cost
 }

@@ -24,13 +24,15 @@ pub fn class_of(size: u32) -> SizeClass {
   height * 32 + Int(size >> (height + 4))
 }
 
-// The same, in forms that keep the bit tricks out of the allocator's proofs.
+// The same, in forms that keep the bit tricks out of the allocator's proofs. A host under
+// `must not panic` can't use a `proved require` that leads to ordinary code, so these call only
+// what's built in, which `bit_width` isn't.
 pub spec fn class_height(size: u32) -> Height {
   opaque
 
   claim (result > 0) == (size >= 1024)
 
-  ((size >> 4) | 32).bit_width() - 6
+  26 - ((size >> 4) | 32).leading_zeros()
 }
 
 pub spec fn class_number(size: u32) -> Int {
