@@ -137,6 +137,8 @@ pub proof fn last_child_is_enough(forest: GapForest, lower: Chunk, upper: Chunk)
   height = forest.height(upper) - 1
   has_ancestors(forest, lower, height)
   size_class.a_prefix_halves(forest.size(lower), height)
+
+  // If `lower` is on the left and there's a right child, that child is larger.
   size_class.a_higher_prefix_is_larger(forest.size(child), forest.size(lower), height)
 }
 

@@ -51,11 +51,15 @@ pub inline fn GapTrees.find(self, memory: Memory, size: u32) -> Chunk? {
   claim cost.steps() <= class_height(size) + 1
 
   var link = @root(size)
+
+  // Every gap of the class is under its root.
   prove @leads_to_a_fit(link.gap, size) by { root_leads_to_a_fit(self, size) }
 
   // The largest gap of a class is somewhere on the path that keeps to the right.
   while link.gap != nil {
     invariant link.is_in(@forest) and link.class == class_number(size)
+
+    // No step gives up the last gap that fits.
     invariant @leads_to_a_fit(link.gap, size)
     invariant cost.steps() + link.height <= class_height(size)
     decreases link.height

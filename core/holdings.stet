@@ -30,7 +30,6 @@ pub inline fn link(
   claim changed_only_links(old region, region, old lists, chunk)
 
   region.set(chunk, holder, slot)
-  proof chains.stay_linked(lists, (old region).words(), region.words(), next_holding)
   proof chains.push_keeps_links(lists, region.words(), next_holding, slot, chunk)
   region.set(chunk, next_holding, first)
   region.set(chunk, previous_holding, nil)

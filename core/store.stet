@@ -631,7 +631,6 @@ pub inline fn Store.is_claimed_by_another(self, block: Chunk, slot: u32) -> Bool
   proved require @is_sound() and @ledger.has(block)
   claim result == any other: u32 { other != slot and @ledger.claims(other, block) > 0 }
 
-  proof block_is_stored(self, block)
   claim_tree.has_another(@region, @trees, block, slot)
 }
 
