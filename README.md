@@ -80,7 +80,7 @@ fn main() {
 Limits belong to the address, so they bind whoever uses it, and stay with it when it's moved. They govern bytes alone: a claim through a limited address still keeps the whole block, and pays for all of it. Use `read` for a read-only address or a frozen block, since `bytes` refuses those even if you only mean to look.
 
 ## Trimming
-An owner that allocated for the worst case can give back what it didn't use, with no copy and no spare quota or room.
+An owner that allocated for the worst case can give back what it didn't use, with no copy and no spare quota or room. But that can strand most of a region, so read [When to copy instead](#when-to-copy-instead) first.
 
 ```stet
 import local/claimheap { ClaimHeap }
@@ -101,6 +101,23 @@ fn main() {
 Trim a block before you lend it or freeze it. A borrower relies on all of its bytes, so a trim that would cut any off is refused as `:read_only` if the block is frozen, or as `:claimed` while another component has a claim on it.
 
 Older addresses go on working in what's left, and a narrowed one keeps the part of its reach that's left. One whose position was cut off finds nothing until it's moved back into the block.
+
+### When to copy instead
+A trimmed block stays where it is. If another block was allocated after it in the meantime, what the trim gives back is a gap that's too small for the next worst case. The heap can't know what will be trimmed, so it doesn't guard against that. In 16 MiB, encoders that each allocate 64 KiB, keep a packet of 9 KiB and repeat are refused as `:no_room` after this many packets (`stet run bench/trimming.stet`):
+
+| Encoders at once | Trimming | Copying |
+|-|-:|-:|
+| 1 | 1,808, with under 1% unused | 1,807, with under 1% unused |
+| 2 | 449, with 75% unused | 1,786, with 2% unused |
+| 8 | 291, with 84% unused | 1,786, with 2% unused |
+
+So trim when the result is freed soon, when little is cut off, or when nothing else is allocated between the allocation and its trim. Copy when small results are kept while other large blocks are being filled. That needs quota and room for both blocks for a moment, and gives the packet a new address:
+
+```stet
+packet = heap.allocate(encoder, used)
+heap.write(encoder, packet, copy heap.read(encoder, buffer, used))
+heap.free(encoder, buffer)
+```
 
 ## Charges
 A component pays once for each block that it keeps alive, as owner, claimant or both. That's `block_cost(size)`: the size rounded up to 16, plus 32. It also pays `record_cost`, 32 bytes, for each block that it has claims on. Keepers don't split a block's cost, so nobody's charge rises when another lets go.

@@ -229,7 +229,8 @@ pub fn ClaimHeap.free(edit self, owner: Component, target: Address) fails Refusa
 
 // Cuts a block down to its first `size` bytes, in place, by any address in it. Only its owner can,
 // and it then pays for just that size. No byte is cut from a block that's frozen, or that another
-// component has claimed, since a borrower relies on all of them.
+// component has claimed, since a borrower relies on all of them. Keeping many blocks that were
+// cut far down can strand most of a region, and README.md says when to copy instead.
 pub fn ClaimHeap.trim(edit self, owner: Component, target: Address, size: Int) fails Refusal {
   spec before = old self
   spec was = before.contents(target)
