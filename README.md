@@ -23,7 +23,9 @@ fn main() {
 
 demo/main.stet is a longer example, which `stet run demo/main.stet` runs.
 
-Your program is the *host*. It keeps the heap, and passes the right `Component` for whichever plug-in is calling. Plug-ins pass each other `Address` values. An address gives the right to claim its whole block, and to use as much of it as its limits allow. It can't be forged without the heap's secret. Once its block is gone, it finds nothing, even if the memory has been reused. Draw a new random secret for each heap, as above, and keep it private: heaps with the same secret accept each other's handles and addresses.
+Your program is the *host*. It keeps the heap, and passes the right `Component` for whichever plug-in is calling. Plug-ins pass each other `Address` values. An address gives the right to claim its whole block, and to use as much of it as its limits allow. It can't be forged without the heap's secret. Once its block is gone, it finds nothing, even if the memory has been reused. Draw a new secret for each heap, as above, and keep it private: heaps with the same secret accept each other's handles and addresses.
+
+**A secret needs 63 unpredictable bits. Never use 32 bits, or the clock.** A plug-in can test guesses in private, without calling the host: it makes a heap of its own for each guess, and compares a handle from that with its own. At millions of guesses a second, a 32-bit secret falls in minutes, and you'd see nothing. The heap can't tell how a number was drawn, so it accepts any.
 
 | On behalf of a component | What it does |
 |-|-|
@@ -165,7 +167,7 @@ These hold in every state that a heap can reach, whatever the components pass in
 ### What the proofs leave out
 **Components can still get in each other's way.** One can fill or fragment the region, so that others are refused as `:no_room` within their quotas. A small quota is enough: with 64 KiB, a component that trims can leave a region of 16 MiB with no gap for 17 KiB. And a loan can't be taken back. While the block lives, a borrower that has released it can claim it again, which stops a trim and lets it use whatever bytes its address allows.
 
-**The host is trusted.** It has to pass the right `Component`, and keep the secret. Every address and handle holds the secret in a private field, which the compiler hides from Stet code, but no proof or test covers that. So never let a plug-in see the raw memory of one.
+**The host is trusted.** It has to pass the right `Component`, and draw a secret that can't be guessed, and keep it. Every address and handle holds the secret in a private field, which the compiler hides from Stet code, but no proof or test covers that. So never let a plug-in see the raw memory of one.
 
 **The host can still panic.** It does if it passes a capacity outside its range, or gives `add_component` or `block_cost` a number that's negative or over 2^56. So check such a number first if it comes from a plug-in. The proofs also assume that the system has memory for `ClaimHeap.new`, `block` and `blocks`.
 

@@ -100,9 +100,9 @@ pub unique type ClaimHeap { accounts: Accounts, store: Store }
 // Makes a heap whose blocks and claim records can add up to `capacity` bytes. It takes all of that
 // memory from the system now, in time proportional to the capacity.
 //
-// The secret should be a large random number, drawn anew for each heap. Heaps with the same one
-// accept each other's addresses and handles, so a component that knew it could forge them with a
-// heap of its own.
+// The secret needs 63 unpredictable bits, drawn anew for each heap: never 32 bits, or the clock.
+// Heaps with the same one accept each other's addresses and handles, so with heaps of its own, a
+// component can test guesses in private, and forge them once it's right.
 pub fn ClaimHeap.new(capacity: Capacity, secret: Int) -> ClaimHeap {
   claim every component: Component { not result.has(component) }
   claim every target: Address { not result.is_live(target) }
