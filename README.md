@@ -54,6 +54,8 @@ Your program is the *host*. It keeps the heap, and passes the right `Component` 
 
 A call that can't be allowed fails with a `Refusal`, such as `:over_quota`, `:no_room` or `:no_such_block`.
 
+A module of yours that begins `must not panic` can make every call but `add_component`. Make that one from a module without the line.
+
 ## Limited loans
 An owner can lend part of a block, lend it read-only, or freeze it so that even the owner can't change what a borrower has checked.
 
@@ -131,16 +133,18 @@ Blocks and claim records share the region. Outside it are an index of 1.2% of th
 ## Speed
 Making a heap takes time in proportion to its capacity: from 15 to 200 ms for 256 MiB, depending on how readily the system supplies pages.
 
-Finding a block from an address takes constant time. Finding a component's claim on it takes at most one step more than log2 of the most components there have been at once, rounded up. Removing a component does that once for each of its claims, and constant work for each of its blocks, whatever their sizes. `trim` takes constant time. `allocate` takes constant time plus the zeroing, except that for a block of about 1 KiB or more, when no clearly larger gap is left, it looks through the gaps of nearly that size. Another component can leave many of those, even in a region that's nearly all unused. In one of 128 MiB, each call can then take over a millisecond.
+Finding a block from an address takes constant time. Finding a component's claim on it takes at most one step more than log2 of the most components there have been at once, rounded up. Removing a component does that once for each of its claims, and constant work for each of its blocks, whatever their sizes. `trim` takes constant time, and so does `allocate`, granted or refused, apart from the zeroing.
+
+None of that grows with the number of gaps. Gaps under 1 KiB are found, added and taken out with no search. Larger ones are in trees of their sizes, with one level for each doubling from 1 KiB up, so a search goes down at most 7 levels for a gap of 64 KiB, and 22 for the largest. A call makes only a few searches for each block or record. Among 50,000 gaps that are 16 bytes too small, a refusal takes under 10 ns, as it does among 50.
 
 These are from bench/main.stet (`stet build bench/main.stet -o tmp/bench && tmp/bench`), on one x86-64 core, with blocks of 16 to 512 bytes used in random order. The larger heap mostly waits for memory.
 
 | | 1,000 blocks | 1,000,000 blocks |
 |-|-:|-:|
-| Free, then allocate | 60 ns | 540 ns |
-| Claim, then release | 30 ns | 540 ns |
-| Write 8 bytes | 6 ns | 100 ns |
-| Remove a component that was just active, for each holding | 10 ns | 15 ns |
+| Free, then allocate | 60 ns | 450 ns |
+| Claim, then release | 30 ns | 350 ns |
+| Write 8 bytes | 5 ns | 80 ns |
+| Remove a component that was just active, for each holding | 12 ns | 12 ns |
 
 With 100,000 other claimants on a block, a claim and a release take 110 ns.
 
@@ -161,8 +165,9 @@ These hold in every state that a heap can reach, whatever the components pass in
 - **Addresses.** An address finds its own block from anywhere inside it, and `plus` moves it by just the offset. It has that block's serial number, and finds no block that has a different one. Each new block takes the next number. So an address finds nothing once its block is gone, or when it's moved into another block, unless the heap has made 2^64 blocks and the numbers have wrapped.
 - **Other heaps.** No address or handle works in two heaps whose secrets differ.
 - **Who keeps a block.** `block` and `blocks` name the owner and every claimant, with its number of claims, and nobody else. `blocks` has every live block.
-- **No panics.** No call panics, apart from `add_component`. Indexes and sums are still checked at run time, but those checks are proved never to fail. So a host's module that begins `must not panic` can make every other call. Call `add_component` from a module without that line.
-- **Calls end.** `allocate`, `free`, `trim`, `freeze`, `claim`, `release`, `read`, `write`, `narrow` and `remove_component` always end, and take no memory from the system.
+- **No panics.** No call panics, apart from `add_component`. Indexes and sums are still checked at run time, but those checks are proved never to fail.
+- **Calls end.** `allocate`, `free`, `trim`, `freeze`, `claim`, `release`, `read`, `write`, `narrow` and `remove_component` always end, and ask the system for no memory.
+- **Nobody can slow another's calls without limit.** Whatever gaps, blocks and claims others leave, each of those calls takes at most 400 steps, where a step is roughly one pass of a loop. A granted `allocate`, and a `write`, may take one more for each 15 bytes, and `remove_component` may take 400 for each block that the component owns and each that it has claims on. That limits the work, and the time is only measured.
 
 ### What the proofs leave out
 **Components can still get in each other's way.** One can fill or fragment the region, so that others are refused as `:no_room` within their quotas. A small quota is enough: with 64 KiB, a component that trims can leave a region of 16 MiB with no gap for 17 KiB. And a loan can't be taken back. While the block lives, a borrower that has released it can claim it again, which stops a trim and lets it use whatever bytes its address allows.
@@ -175,7 +180,9 @@ These hold in every state that a heap can reach, whatever the components pass in
 The claims are in claimheap.stet and proved.stet. They're worded in terms of core/ledger.stet, a plain model of who holds what, which exists only in proofs. A program that imports the package proves part of it again, which adds about a minute to its first `stet prove` or release. After a change, run slow/importer.sh to check that one still can.
 
 ## What's only tested
-- That removal takes time proportional to a component's own holdings. test/removal_time.stet compares 100 holdings with 20,000, of each kind, and an empty heap with one that has two million others. The rest of what Speed says is measured or tested too.
+- Real times. test/allocation_time.stet compares allocations and refusals among tens of thousands of gaps with those among few. test/removal_time.stet compares 100 holdings with 20,000, of each kind, and an empty heap with one that has two million others. The rest of what Speed says is measured or tested too.
+- That a new heap's memory is really there, so that filling it takes no more. test/resident_memory.sh measures that on Linux, in an optimized build.
+- That a host under `must not panic` can be released. test/host_without_panics.sh tries one that allocates, and slow/importer.sh one that makes every call.
 - Which `Refusal` a call fails with, apart from `:over_quota`, and that `block` and `blocks` are in order and list nothing twice. tests/model.tests checks these against a separate model on random steps, along with most of what's proved.
 - That a program can't change bytes through `read`, or edit an address's limits. The compiler refuses those, which test/misuse.sh checks.
 - That two addresses at one position in a block are equal just when their limits are, however they were narrowed (tests/limits.tests). Two whose reaches become the same by a trim needn't be equal.
