@@ -138,21 +138,3 @@ pub proof fn first_is_newest(chains: Chains, words: Words, next_field: Field, ch
     first_is_newest(chains, words, next_field, previous)
   }
 }
-
-// A step along a list passes over none of its members.
-pub proof fn skips_none(chains: Chains, words: Words, next_field: Field, at: Chunk, older: Chunk) {
-  require chains.are_linked(words, next_field) and chains.list_of(at) is not none
-  require chains.list_of(older) == chains.list_of(at) and chains.time(older) < chains.time(at)
-  decreases chains.clock - chains.time(older)
-
-  spec next = words.get(at, next_field)
-  claim next == older or (next != nil and chains.time(older) < chains.time(next))
-
-  first_is_newest(chains, words, next_field, at)
-  previous = words.get(older, previous_field)
-  if chains.time(previous) < chains.time(at) {
-    skips_none(chains, words, next_field, at, previous)
-  } else if previous != at {
-    skips_none(chains, words, next_field, previous, at)
-  }
-}

@@ -1,5 +1,5 @@
-// Sorts the sizes of free gaps into classes, so that a gap that's large enough can be found without
-// a search. Below 1 KiB each size has its own class, and above that each doubling has 32.
+// Sorts the sizes of free gaps into classes, so that a search for a gap only has to look inside
+// one. Below 1 KiB each size has its own class, and above that each doubling has 32.
 
 // Every chunk of the region starts at a multiple of this many bytes, and its size is one too.
 pub const granule = 16
