@@ -1,7 +1,8 @@
 // Checks that the gaps which a component leaves don't slow down allocations, whether they're
 // granted or refused. One that looked through the gaps would be a hundred times slower or more, so
 // the limit can allow for a noisy machine.
-import claimheap { Address, Capacity, ClaimHeap, Component, Refusal }
+import claimheap { Address, Capacity, ClaimHeap, Component, Refusal, block_cost }
+import random
 
 const max_slowdown = 10
 
@@ -77,6 +78,47 @@ fn time_refusals(capacity: Capacity, size: Int, count: Int) -> Duration {
   }))
 }
 
+// Fills a heap with gaps of these sizes, freed in this order, which are all too small for `size`.
+// Returns the best times to be refused that, and to allocate, trim, claim and free in those gaps.
+fn time_calls(size: Int, gap_sizes: [Int]) -> (Duration, Duration) {
+  var heap = ClaimHeap.new(gap_sizes.sum(gap => block_cost(gap) + block_cost(0)), secret: 7)
+  hog = heap.add_component(1 << 56)
+  victim = heap.add_component(1 << 56)
+  for block in gap_sizes.map(gap => add_lone_block(edit heap, hog, gap)) { heap.free(hog, block) }
+
+  refusals = best_of(20, () => time(() => {
+    for _ in 0..2000 { check(has_no_room(edit heap, victim, size), "no gap fits") }
+  }))
+
+  largest = gap_sizes.max() else 0
+  uses = best_of(20, () => time(() => {
+    for _ in 0..200 {
+      block = heap.allocate(victim, largest)
+      heap.trim(victim, block, largest - 16)
+      heap.claim(victim, block)
+      heap.free(victim, block)
+      heap.release(victim, block)
+    }
+  }))
+
+  (refusals, uses)
+}
+
+// Draws gaps of a few sizes or of many, just short of a request of about `scale` bytes.
+fn is_fast_among_drawn_gaps(edit rng: random.Rng, scale: Int) -> Bool {
+  size = 16 * rng.between(scale / 16, scale / 8)
+  kinds = rng.between(1, max(size / (16 << rng.between(1, 8)), 1))
+  var gap_sizes =
+    List.filled_by(min((1 << 26) / size, 20_000), _ => size - 16 * rng.between(1, kinds))
+  if rng.chance(0.5) { gap_sizes.sort() }
+  if rng.chance(0.5) { gap_sizes.reverse() }
+
+  many = time_calls(size, gap_sizes)
+  few = time_calls(size, gap_sizes[..8])
+  name = "{size} bytes, with gaps of {kinds} sizes"
+  compare("refusals of {name}", many.0, few.0) and compare("uses of {name}", many.1, few.1)
+}
+
 fn best_of(rounds: Int, timed_round: fn() -> Duration fails Refusal) -> Duration {
   var best = 1h
   for _ in 0..rounds { best = min(best, timed_round()) }
@@ -112,5 +154,8 @@ fn main() -> u8 {
     ),
   ]
 
-  if are_fast.has(false) { 1 } else { 0 }
+  // There are six draws for each doubling from 64 bytes to 256 KiB.
+  var rng = random.new(1)
+  are_drawn_fast = List.filled_by(72, draw => is_fast_among_drawn_gaps(edit rng, 64 << (draw / 6)))
+  if are_fast.has(false) or are_drawn_fast.has(false) { 1 } else { 0 }
 }
