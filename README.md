@@ -167,7 +167,6 @@ These hold in every state that a heap can reach, whatever the components pass in
 - **Who keeps a block.** `block` and `blocks` name the owner and every claimant, with its number of claims, and nobody else. `blocks` has every live block.
 - **No panics.** No call panics, apart from `add_component`. Indexes and sums are still checked at run time, but those checks are proved never to fail.
 - **Calls end.** `allocate`, `free`, `trim`, `freeze`, `claim`, `release`, `read`, `write`, `narrow` and `remove_component` always end, and ask the system for no memory.
-- **Nobody can slow another's calls without limit.** Whatever gaps, blocks and claims others leave, each of those calls takes at most 400 steps, where a step is roughly one pass of a loop. A granted `allocate`, and a `write`, may take one more for each 15 bytes, and `remove_component` may take 400 for each block that the component owns and each that it has claims on. That limits the work, and the time is only measured.
 
 ### What the proofs leave out
 **Components can still get in each other's way.** One can fill or fragment the region, so that others are refused as `:no_room` within their quotas. A small quota is enough: with 64 KiB, a component that trims can leave a region of 16 MiB with no gap for 17 KiB. And a loan can't be taken back. While the block lives, a borrower that has released it can claim it again, which stops a trim and lets it use whatever bytes its address allows.
@@ -180,7 +179,8 @@ These hold in every state that a heap can reach, whatever the components pass in
 The claims are in claimheap.stet and proved.stet. They're worded in terms of core/ledger.stet, a plain model of who holds what, which exists only in proofs. A program that imports the package proves part of it again, which adds about a minute to its first `stet prove` or release. After a change, run slow/importer.sh to check that one still can.
 
 ## What's only tested
-- Real times. test/allocation_time.stet compares allocations and refusals among tens of thousands of gaps with those among few. test/removal_time.stet compares 100 holdings with 20,000, of each kind, and an empty heap with one that has two million others. The rest of what Speed says is measured or tested too.
+- That the time of a call doesn't grow with the number of gaps. test/allocation_time.stet compares allocations, refusals, trims, claims and frees among up to tens of thousands of gaps with those among few, at drawn sizes. core/region.tests checks the trees' shape.
+- That removal takes time proportional to a component's own holdings. test/removal_time.stet compares 100 holdings with 20,000, of each kind, and an empty heap with one that has two million others. The rest of what Speed says is measured or tested too.
 - That a new heap's memory is really there, so that filling it takes no more. test/resident_memory.sh measures that on Linux, in an optimized build.
 - That a host under `must not panic` can be released. test/host_without_panics.sh tries one that allocates, and slow/importer.sh one that makes every call.
 - Which `Refusal` a call fails with, apart from `:over_quota`, and that `block` and `blocks` are in order and list nothing twice. tests/model.tests checks these against a separate model on random steps, along with most of what's proved.

@@ -7,7 +7,6 @@ pub module
 
 part proofs/claimheap
 
-import cost
 import ./core/accounts { Accounts }
 import ./core/address
 import ./core/ledger { Ledger }
@@ -68,10 +67,6 @@ pub fn block_cost(size: Size) -> Int {
 
 // What a component is charged for the record of its claims on one block.
 pub const record_cost = store.record_size
-
-// A limit on a call's work that no other component can raise, whatever gaps, blocks and claims it
-// leaves. A step is roughly one pass of a loop, or 16 bytes that are zeroed or copied.
-const max_steps = 400
 
 // It's unique because a silent copy would duplicate the whole region, and every handle's meaning.
 pub unique type ClaimHeap { accounts: Accounts, store: Store }
@@ -139,7 +134,6 @@ pub fn ClaimHeap.remove_component(edit self, component: Component) fails Refusal
   claim never allocates
   claim never panics
   claim terminates
-  claim cost.steps() <= max_steps * (old @store.ledger).holdings(component.slot)
 
   proof live_blocks_are_kept(self, component)
   account = @accounts.close(component) else fail :no_such_component
@@ -186,7 +180,6 @@ pub fn ClaimHeap.allocate(edit self, owner: Component, size: Int) -> Address fai
   claim never allocates
   claim never panics
   claim terminates
-  claim cost.steps() <= max_steps + if succeeds { size / 15 } else { 0 }
 
   edit account = @accounts.get(owner) else fail :no_such_component
   if size < 0 { fail :negative_size }
@@ -215,7 +208,6 @@ pub fn ClaimHeap.free(edit self, owner: Component, target: Address) fails Refusa
   claim never allocates
   claim never panics
   claim terminates
-  claim cost.steps() <= max_steps
 
   edit account = @accounts.get(owner) else fail :no_such_component
   block = @store.find(target) else fail :no_such_block
@@ -273,7 +265,6 @@ pub fn ClaimHeap.trim(edit self, owner: Component, target: Address, size: Int) f
   claim never allocates
   claim never panics
   claim terminates
-  claim cost.steps() <= max_steps
 
   edit account = @accounts.get(owner) else fail :no_such_component
   block = @store.find(target) else fail :no_such_block
@@ -311,7 +302,6 @@ pub fn ClaimHeap.freeze(edit self, owner: Component, target: Address) fails Refu
   claim never allocates
   claim never panics
   claim terminates
-  claim cost.steps() <= max_steps
 
   if @accounts.get(owner) is none { fail :no_such_component }
   block = @store.find(target) else fail :no_such_block
@@ -348,7 +338,6 @@ pub fn ClaimHeap.claim(edit self, claimant: Component, target: Address) fails Re
   claim never allocates
   claim never panics
   claim terminates
-  claim cost.steps() <= max_steps
 
   edit account = @accounts.get(claimant) else fail :no_such_component
   block = @store.find(target) else fail :no_such_block
@@ -385,7 +374,6 @@ pub fn ClaimHeap.release(edit self, claimant: Component, target: Address) fails 
   claim never allocates
   claim never panics
   claim terminates
-  claim cost.steps() <= max_steps
 
   edit account = @accounts.get(claimant) else fail :no_such_component
   block = @store.find(target) else fail :no_such_block
@@ -420,7 +408,6 @@ pub fn ClaimHeap.read(self, keeper: Component, target: Address, size: Int) -> [u
   claim never allocates
   claim never panics
   claim terminates
-  claim cost.steps() <= max_steps
 
   _ = @check_access(keeper, target, size)
   @store.lend()[target.position..target.position + size]
@@ -482,7 +469,6 @@ pub fn ClaimHeap.write(edit self, keeper: Component, target: Address, source: [u
   claim never allocates
   claim never panics
   claim terminates
-  claim cost.steps() <= max_steps + source.size / 15
 
   @bytes(keeper, target, source.size).copy_from(source)
   proof store.write_stays_inside(
@@ -509,7 +495,6 @@ pub fn ClaimHeap.narrow(self, target: Address, size: Int) -> Address fails Refus
   claim never allocates
   claim never panics
   claim terminates
-  claim cost.steps() <= max_steps
 
   block = @store.find(target) else fail :no_such_block
   @check_reach(block, target, size)

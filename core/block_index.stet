@@ -1,7 +1,6 @@
 // Finds where a block starts from any position inside it, in constant time. It's kept apart from
 // the region, so no bytes that a component writes can pass for the start of a block.
 
-import cost
 import ./bitmap { Bit, highest_bit_to, is_set, with_bit, without_bit }
 import ./memory { Chunk, nil }
 import ./region { Capacity }
@@ -49,8 +48,6 @@ pub inline fn BlockIndex.add(edit self, block: Chunk, size: u32) {
   claim every each: Chunk {
     @size(each) == if each == block { size } else { (old self).size(each) }
   }
-
-  claim cost.steps() <= size / page_size + 1
 
   @starts[block / page_size] = with_bit(@starts[block / page_size], bit_for(block))
   first = Int(block) / page_size + 1

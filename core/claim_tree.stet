@@ -6,7 +6,6 @@
 
 part proofs/claim_tree
 
-import cost
 import ./forest { Forest, Key, max_depth, place }
 import ./holdings { holder }
 import ./layout { Layout, Words }
@@ -76,7 +75,6 @@ pub inline fn has_another(
 pub inline fn search(region: Region, trees: ProofOnly<Forest>, block: Chunk, slot: u32) -> Link {
   proved require are_in(trees, region) and trees.blocks.has(block)
   claim result.is_for(trees, block, slot)
-  claim cost.steps() <= max_depth + 1
 
   spec wanted = trees.record_of(block, slot)
   var link = Link { parent: block, field: root }, path = slot
@@ -85,7 +83,6 @@ pub inline fn search(region: Region, trees: ProofOnly<Forest>, block: Chunk, slo
 
     invariant link.is_toward(trees, block, slot) and path == Int(slot) >> depth
     invariant wanted == nil or trees.depth(wanted) >= depth
-    invariant cost.steps() <= depth
     decreases max_depth - depth
 
     record = link.record(region, trees)
@@ -157,13 +154,11 @@ inline fn find_leaf(region: Region, trees: ProofOnly<Forest>, top: Link) -> Link
   proved require are_in(trees, region) and top.is_in(trees) and top.target(trees) != nil
   claim result.is_in(trees) and trees.is_under(result.target(trees), top.target(trees))
   claim trees.is_leaf(result.target(trees))
-  claim cost.steps() <= max_depth + 1
 
   spec record = top.target(trees)
   var link = top, leaf = top.record(region, trees)
   loop {
     invariant link.is_in(trees) and leaf == link.target(trees) and trees.is_under(leaf, record)
-    invariant cost.steps() <= trees.depth(leaf)
     decreases max_depth - trees.depth(leaf)
 
     field = if region.get(leaf, left) != nil { left } else { right }

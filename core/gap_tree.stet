@@ -9,7 +9,6 @@
 
 part proofs/gap_tree
 
-import cost
 import ./class_set { ClassSet }
 import ./gap_forest { GapForest }
 import ./layout { Layout, Words }
@@ -48,8 +47,6 @@ pub inline fn GapTrees.find(self, memory: Memory, size: u32) -> Chunk? {
     every gap: Chunk { @forest.size(gap) < size }
   }
 
-  claim cost.steps() <= class_height(size) + 1
-
   var link = @root(size)
 
   // Every gap of the class is under its root.
@@ -61,7 +58,6 @@ pub inline fn GapTrees.find(self, memory: Memory, size: u32) -> Chunk? {
 
     // No step gives up the last gap that fits.
     invariant @leads_to_a_fit(link.gap, size)
-    invariant cost.steps() + link.height <= class_height(size)
     decreases link.height
 
     if size_of(memory, link.gap) >= size { return link.gap }

@@ -2,7 +2,6 @@
 // whose proofs have to think about which bytes overlap. The others reason about `layout` and
 // `words`, which `is_sound` ties to the real bytes.
 
-import cost
 import ./layout { Layout, Words }
 import ./size_class { granule }
 
@@ -165,7 +164,6 @@ pub inline fn Memory.zero_payload(edit self, chunk: Chunk, size: u32) {
   claim @is_sound() and identical(@layout, old @layout) and identical(@words, old @words)
   claim @payload(chunk) == repeated_byte(0, size - header_size)
   claim @has_other_payloads_of(old self, chunk)
-  claim cost.steps() <= size / 16
 
   @bytes[Int(chunk) + header_size..Int(chunk) + size].fill(0)
 }

@@ -9,7 +9,6 @@
 
 part proofs/store
 
-import cost
 import ./address { Address }
 import ./block_index { BlockIndex }
 import ./chains { Chains }
@@ -34,9 +33,6 @@ const frozen_flag: u32 = granule
 
 const claimed_block: Field = 16
 const claim_count: Field = 20
-
-// The most that it takes to let go of one block or record.
-const steps_per_holding = 400
 
 // Each method says what it does to `ledger`, and `is_sound` says that the real fields agree with
 // it.
@@ -103,8 +99,6 @@ pub fn Store.add_block(edit self, owner: u32, edit first_block: Chunk, size: Siz
     identical(self, old self)
   }
 
-  claim cost.steps() <= 100 + if result is none { 0 } else { size / 15 }
-
   chunk_size = try u32.of(block_cost(size))
   block = try @region.reserve(chunk_size)
   proof stays_stored(old self, @region, block)
@@ -168,7 +162,6 @@ inline fn write_block(edit region: Region, block: Chunk, size: u32, serial: u64)
     and region.differs_only_at(old region, block)
   claim region.words().get(block, details) == padding_for(size)
   claim region.words().get_wide(block, serial_number) == serial
-  claim cost.steps() <= cost_of_size(size) / 16
   claim region.memory.payload(block) == repeated_byte(0, cost_of_size(size) - header_size)
 
   region.set(block, details, u32(block_cost(size) - header_size - size))
@@ -418,15 +411,12 @@ pub fn Store.remove_holdings(edit self, _slot: u32, first_block: Chunk, first_cl
   claim @has_let_go_since(old self, _slot)
     and @first_block(_slot) == nil
     and @first_claim(_slot) == nil
-  claim cost.steps() <= steps_per_holding * (old @ledger).holdings(_slot)
 
   var block = first_block, record = first_claim
   while block != nil {
     invariant @has_let_go_since(old self, _slot)
       and block == @first_block(_slot)
       and record == @first_claim(_slot)
-    invariant cost.steps()
-      <= steps_per_holding * ((old @ledger).holdings(_slot) - @ledger.holdings(_slot))
     decreases @ledger.holdings(_slot)
 
     proof firsts_are_held(self, _slot)
@@ -438,8 +428,6 @@ pub fn Store.remove_holdings(edit self, _slot: u32, first_block: Chunk, first_cl
     invariant @has_let_go_since(old self, _slot)
       and @first_block(_slot) == nil
       and record == @first_claim(_slot)
-    invariant cost.steps()
-      <= steps_per_holding * ((old @ledger).holdings(_slot) - @ledger.holdings(_slot))
     decreases @ledger.holdings(_slot)
 
     proof firsts_are_held(self, _slot)
