@@ -345,6 +345,7 @@ pub fn ClaimHeap.claim(edit self, claimant: Component, target: Address) fails Re
     count = @store.count_of(record).checked_add(1) else fail :too_many_claims
     @store.set_count(record, count)
     proof ledger.totals_follow(old @store.ledger, @store.ledger, block)
+    proof books_follow(before, @accounts, @store, claimant)
     return
   }
 
@@ -353,6 +354,7 @@ pub fn ClaimHeap.claim(edit self, claimant: Component, target: Address) fails Re
   if not @store.add_record(block, claimant.slot, edit account.first_claim) { fail :no_room }
   account.pay(price)
   proof ledger.totals_follow(old @store.ledger, @store.ledger, block)
+  proof books_follow(before, @accounts, @store, claimant)
 }
 
 // Undoes one of the component's claims on a block, by any address in it.
