@@ -86,6 +86,23 @@ test "no size is too large or too small to be refused" {
   expect heap.charge(owner) == 0
 }
 
+test "a capacity is rounded down to 16, and a request is held to its quota before its room" {
+  var heap = ClaimHeap.new(79, secret: 7)
+  owner = heap.add_component(80)
+  expect heap.free_bytes() == 64
+  expect heap.allocate(owner, 33) fails :no_room
+  expect heap.allocate(owner, 49) fails :over_quota
+  _ = heap.allocate(owner, 32)
+  expect heap.charge(owner) == 64 and heap.free_bytes() == 0
+}
+
+test "a heap of under 16 bytes has no room for even an empty block" {
+  var heap = ClaimHeap.new(15, secret: 7)
+  owner = heap.add_component(80)
+  expect heap.free_bytes() == 0 and heap.blocks().is_empty()
+  expect heap.allocate(owner, 0) fails :no_room
+}
+
 test "a claim from the middle keeps the whole block until the last claimant lets go" {
   var heap = ClaimHeap.new(8192, secret: 7)
   owner = heap.add_component(8192)
@@ -148,6 +165,25 @@ test "repeated claims are charged once, and each needs its release" {
   }
 
   expect heap.charge(borrower) == 0 and heap.free_bytes() == 1024
+}
+
+test "a repeated claim needs no room, and its record's room comes back with the last release" {
+  var heap = ClaimHeap.new(176, secret: 7)
+  block = heap.allocate(heap.add_component(1024), 100)
+  borrower = heap.add_component(176)
+  heap.claim(borrower, block)
+  expect heap.free_bytes() == 0
+  heap.claim(borrower, block)
+  expect heap.charge(borrower) == 176
+
+  expect heap.claim(heap.add_component(175), block) fails :over_quota
+  latecomer = heap.add_component(176)
+  for _ in 0..2 {
+    expect heap.claim(latecomer, block) fails :no_room
+    heap.release(borrower, block)
+  }
+
+  expect heap.claim(latecomer, block) succeeds
 }
 
 test "an owner that claims its own block pays for it once, until it has let go both ways" {
@@ -228,6 +264,23 @@ test "it says who keeps each block alive" {
   heap.free(bo, quiet)
   expect heap.block(busy.plus(1999)) == Block { start: busy, size: 2000, owner: none, claimants }
   expect heap.block(quiet) is none
+}
+
+test "claimants are listed by id, whichever slots they took and whichever claimed first" {
+  var heap = ClaimHeap.new(1024, secret: 7)
+  first = heap.add_component(1024)
+  second = heap.add_component(1024)
+  block = heap.allocate(heap.add_component(1024), 16)
+  heap.remove_component(first)
+  heap.remove_component(second)
+  fourth = heap.add_component(1024)
+  fifth = heap.add_component(1024)
+  expect fourth.id == 4 and fifth.id == 5
+
+  for claimant in [fifth, fourth, fifth] { heap.claim(claimant, block) }
+  claimants: List<Claimant> = [Claimant { id: 4, claims: 1 }, Claimant { id: 5, claims: 2 }]
+  expect heap.block(block) == Block { start: block, size: 16, owner: 3, claimants }
+  expect heap.charge(fourth) == 80 and heap.charge(fifth) == 80 and heap.free_bytes() == 912
 }
 
 test "a bare position finds a block's own bytes, and no header, padding, record or gap" {

@@ -54,6 +54,24 @@ test "an address stays read-only when it's moved, and when it's asked who keeps 
   expect heap.write(camera, view.plus(9), "x") fails :read_only
 }
 
+test "a borrower that has released a block can claim it again, for as long as it lives" {
+  var heap = ClaimHeap.new(1024, secret: 7)
+  owner = heap.add_component(1024)
+  borrower = heap.add_component(1024)
+  block = heap.allocate(owner, 16)
+  view = block.read_only()
+  heap.claim(borrower, view)
+  heap.release(borrower, view)
+  heap.write(owner, block, [77])
+  expect heap.read(borrower, view, 1) fails :not_keeper
+
+  heap.claim(borrower, view)
+  expect heap.read(borrower, view, 1) == [77]
+  heap.release(borrower, view)
+  heap.free(owner, block)
+  expect heap.claim(borrower, view) fails :no_such_block
+}
+
 test "a narrowed address reaches just its window, and finds its block from anywhere in it" {
   var Device { heap, encoder, frame, .. } = new_device()
   window = heap.narrow(frame.plus(1000), 100)

@@ -80,6 +80,20 @@ test "a trim works in a full heap, and what it saves can be used at once" {
   expect heap.allocate(encoder, 4000) succeeds
 }
 
+test "what two trims save holds a record only once it's in one gap" {
+  var heap = ClaimHeap.new(256, secret: 7)
+  owner = heap.add_component(1024)
+  first = heap.allocate(owner, 96)
+  second = heap.allocate(owner, 96)
+  for block in [first, second] { heap.trim(owner, block, 80) }
+  expect heap.free_bytes() == 32
+  expect heap.claim(owner, second) fails :no_room
+
+  heap.trim(owner, first, 64)
+  heap.claim(owner, second)
+  expect charge(heap, owner) == 240 and heap.free_bytes() == 16
+}
+
 test "a narrowed address keeps the part of its reach that's left" {
   var Device { heap, encoder, packet, .. } = new_device()
   inside = heap.narrow(packet.plus(1000), 100).read_only()
@@ -95,6 +109,20 @@ test "a narrowed address keeps the part of its reach that's left" {
   expect heap.rights(beyond) is none
   expect heap.rights(beyond.plus(-1500)) == reach(packet.plus(2000), 0)
   expect heap.read(encoder, beyond.plus(-1500), 1) fails :out_of_bounds
+}
+
+test "a reach of no bytes stays where it is, until a trim cuts off its position" {
+  var heap = ClaimHeap.new(1024, secret: 7)
+  owner = heap.add_component(1024)
+  block = heap.allocate(owner, 300)
+  empty = heap.narrow(block.plus(100), 0)
+  heap.trim(owner, block, 200)
+  expect heap.rights(empty) == reach(block.plus(100), 0)
+
+  heap.trim(owner, block, 50)
+  expect heap.rights(empty) is none and heap.block(empty) is none
+  expect heap.rights(empty.plus(-100)) == reach(block.plus(50), 0)
+  expect heap.read(owner, empty.plus(-100), 0) fails :out_of_bounds
 }
 
 test "a block that's trimmed to nothing is found by its start" {
