@@ -1,22 +1,9 @@
 // Loans with limits, as a user of the package sees them.
-import claimheap { Address, ClaimHeap, Component, Rights }
-
-type Device { heap: ClaimHeap, camera: Component, encoder: Component, frame: Address }
-
-// The camera has a frame of 4,000 bytes, with "a heron" at offset 1,000.
-fn new_device(capacity: claimheap.Capacity = 65_536) -> Device {
-  var heap = ClaimHeap.new(capacity, secret: 7)
-  camera = heap.add_component(8192)
-  encoder = heap.add_component(8192)
-  frame = heap.allocate(camera, 4000)
-  heap.write(camera, frame.plus(1000), "a heron")
-  Device { heap, camera, encoder, frame }
-}
-
-fn charge(heap: ClaimHeap, component: Component) -> Int? { heap.usage(component)?.charge }
+import claimheap { ClaimHeap, Rights }
+import ./helpers { Device, charge, new_device }
 
 test "a read-only address lets a keeper read, and nobody write" {
-  var Device { heap, camera, encoder, frame } = new_device()
+  var Device { heap, camera, encoder, frame, .. } = new_device()
   view = frame.plus(1000).read_only()
   expect heap.read(encoder, view, 7) fails :not_keeper
   expect heap.write(encoder, view, "x") fails :not_keeper
@@ -35,7 +22,7 @@ test "a read-only address lets a keeper read, and nobody write" {
 }
 
 test "every older reason for refusal comes before :read_only" {
-  var Device { heap, camera, encoder, frame } = new_device()
+  var Device { heap, camera, encoder, frame, .. } = new_device()
   view = frame.read_only()
   expect heap.bytes(camera, view, 4001) fails :out_of_bounds
   expect heap.bytes(camera, view, -1) fails :negative_size
@@ -109,7 +96,7 @@ test "narrowing never widens an address, or lets it write" {
 }
 
 test "asking who keeps a block loosens no limit, and the host's addresses have none" {
-  var Device { heap, camera, encoder, frame } = new_device()
+  var Device { heap, camera, encoder, frame, .. } = new_device()
   view = heap.narrow(frame.plus(1000), 100).read_only()
   heap.claim(encoder, view)
   block = try heap.block(view)
@@ -134,7 +121,7 @@ test "addresses are equal just when their limits are" {
 }
 
 test "a frozen block is read-only for everyone, and outlasts its owner" {
-  var Device { heap, camera, encoder, frame } = new_device()
+  var Device { heap, camera, encoder, frame, .. } = new_device()
   heap.claim(encoder, frame)
   expect heap.freeze(encoder, frame) fails :not_owner
   heap.freeze(camera, frame)
@@ -155,7 +142,7 @@ test "a frozen block is read-only for everyone, and outlasts its owner" {
 }
 
 test "a freeze is refused for the same reasons as a free" {
-  var Device { heap, camera, encoder, frame } = new_device()
+  var Device { heap, camera, encoder, frame, .. } = new_device()
   heap.claim(encoder, frame)
   expect heap.freeze(encoder, frame.plus(4000)) fails :no_such_block
   heap.free(camera, frame)
@@ -212,6 +199,9 @@ test "an address has the same rights from anywhere in its block, and none from o
 test "the message for a range that leaves only the reach doesn't blame the block alone" {
   Device { heap, camera, frame, .. } = new_device()
   var message = ""
-  _ = heap.read(camera, heap.narrow(frame, 10), 11) catch refusal { message = "{refusal}" }
-  expect message == "the bytes aren't all inside the block and the address's reach"
+  _ = heap.read(camera, heap.narrow(frame, 10), 11) catch refusal {
+    message = "{refusal.name}: {refusal}"
+  }
+
+  expect message == "out_of_bounds: the bytes aren't all inside the block and the address's reach"
 }
