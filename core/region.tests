@@ -55,7 +55,9 @@ test "chunks never overlap, gaps merge, and a request fails only if no gap fits"
   take_random_steps(seed, shrinks: false)
 }
 
-test "the same holds when chunks shrink" (seed: u32) { take_random_steps(seed, shrinks: true) }
+test "a chunk that shrinks keeps its bytes, and what it gives up joins the gaps" (seed: u32) {
+  take_random_steps(seed, shrinks: true)
+}
 
 fn take_random_steps(seed: u32, shrinks: Bool) {
   capacity = 40_000

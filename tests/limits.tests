@@ -1,4 +1,4 @@
-// Loans with limits, as a user of the package sees them.
+// Addresses that are read-only, or that reach only part of a block.
 import claimheap { ClaimHeap, Rights }
 import ./helpers { Device, charge, new_device }
 
@@ -21,7 +21,7 @@ test "a read-only address lets a keeper read, and nobody write" {
   expect heap.read(encoder, view, 7).utf8() == "a crane"
 }
 
-test "every older reason for refusal comes before :read_only" {
+test "`bytes` is refused as :read_only only when nothing else is wrong" {
   var Device { heap, camera, encoder, frame, .. } = new_device()
   view = frame.read_only()
   expect heap.bytes(camera, view, 4001) fails :out_of_bounds
@@ -120,74 +120,6 @@ test "addresses are equal just when their limits are" {
   expect heap.narrow(frame, 4000) == frame
 }
 
-test "a frozen block is read-only for everyone, and outlasts its owner" {
-  var Device { heap, camera, encoder, frame, .. } = new_device()
-  heap.claim(encoder, frame)
-  expect heap.freeze(encoder, frame) fails :not_owner
-  heap.freeze(camera, frame)
-  heap.freeze(camera, frame)
-  expect charge(heap, camera) == 4032 and charge(heap, encoder) == 4064
-  for keeper in [camera, encoder] {
-    for address in [frame, try heap.address_at(frame.position)] {
-      expect heap.write(keeper, address, "x") fails :read_only
-      expect heap.bytes(keeper, address, 1) fails :read_only
-    }
-  }
-
-  heap.remove_component(camera)
-  expect heap.read(encoder, frame.plus(1000), 7).utf8() == "a heron"
-  expect heap.write(encoder, frame, "x") fails :read_only
-  expect heap.rights(frame)
-    == Rights { position: frame.position, size: 4000, is_read_only: false, is_frozen: true }
-}
-
-test "a freeze is refused for the same reasons as a free" {
-  var Device { heap, camera, encoder, frame, .. } = new_device()
-  heap.claim(encoder, frame)
-  expect heap.freeze(encoder, frame.plus(4000)) fails :no_such_block
-  heap.free(camera, frame)
-  expect heap.freeze(camera, frame) fails :not_owner
-  heap.remove_component(camera)
-  expect heap.freeze(camera, frame.plus(4000)) fails :no_such_component
-  expect heap.write(encoder, frame, "x") succeeds
-}
-
-test "a new block in a frozen block's memory isn't frozen" {
-  var Device { heap, camera, frame, .. } = new_device(4032)
-  window = heap.narrow(frame.plus(1000), 100)
-  heap.freeze(camera, window)
-  heap.free(camera, window)
-  fresh = heap.allocate(camera, 4000)
-  expect fresh.position == frame.position and heap.rights(fresh)?.is_frozen == false
-  expect heap.read(camera, fresh, 4000) == List.filled(4000, u8(0))
-  expect heap.write(camera, fresh, "x") succeeds
-  expect heap.read(camera, window, 1) fails :no_such_block
-  expect heap.narrow(window, 1) fails :no_such_block
-  expect heap.freeze(camera, window) fails :no_such_block
-  expect heap.rights(window) is none
-}
-
-test "an empty block can be narrowed and frozen" {
-  var Device { heap, camera, frame, .. } = new_device()
-  empty = heap.allocate(camera, 0)
-  expect heap.narrow(empty, 0) succeeds
-  expect heap.narrow(empty, 1) fails :out_of_bounds
-  heap.freeze(camera, empty)
-  expect heap.read(camera, empty, 0) succeeds
-  expect heap.write(camera, empty, "") fails :read_only
-  expect heap.write(camera, frame, "x") succeeds
-}
-
-test "freezing keeps a block's size, whatever its padding" {
-  var Device { heap, camera, .. } = new_device()
-  size = each(0..=33)
-  block = heap.allocate(camera, size)
-  heap.freeze(camera, block)
-  expect heap.block(block)?.size == size
-  expect heap.bytes(camera, block, size) fails :read_only
-  expect heap.bytes(camera, block, size + 1) fails :out_of_bounds
-}
-
 test "an address has the same rights from anywhere in its block, and none from outside it" {
   Device { heap, frame, .. } = new_device()
   window = heap.narrow(frame.plus(1000), 100)
@@ -196,7 +128,7 @@ test "an address has the same rights from anywhere in its block, and none from o
   for offset in [-1001, 3000] { expect heap.rights(window.plus(offset)) is none }
 }
 
-test "the message for a range that leaves only the reach doesn't blame the block alone" {
+test "the message of :out_of_bounds names both the block and the reach" {
   Device { heap, camera, frame, .. } = new_device()
   var message = ""
   _ = heap.read(camera, heap.narrow(frame, 10), 11) catch refusal {

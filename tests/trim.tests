@@ -1,4 +1,4 @@
-// Trimming a block, as a user of the package sees it.
+// Trimming a block.
 import claimheap { Address, ClaimHeap, Rights, block_cost }
 import ./helpers { Device, charge, new_device }
 
@@ -24,7 +24,7 @@ test "a trimmed block costs less, so a smaller quota can claim it" {
   expect heap.claim(widget, frame.plus(1007)) fails :no_such_block
 }
 
-test "a trim is refused as a free is, and then for its size" {
+test "a trim is refused for its component, its block, its owner and its size, in that order" {
   var Device { heap, camera, widget, frame, .. } = new_device()
   expect heap.trim(widget, frame, each(10, -1)) fails :not_owner
   expect heap.trim(camera, frame, each(-1, Int.min_value())) fails :negative_size
