@@ -34,8 +34,6 @@ fn footprint(size: Int) -> Int { 32 + (size + 15) / 16 * 16 }
 type World {
   heap: ClaimHeap,
   capacity: Int,
-  uses_limits: Bool,
-  uses_trims: Bool,
   members: List<Member> = [],
   buffers: List<Buffer> = [],
 }
@@ -278,54 +276,65 @@ fn World.add_member(edit self, edit rng: random.Rng) {
   @members.push(Member { handle: @heap.add_component(quota), quota })
 }
 
-fn World.take_step(edit self, edit rng: random.Rng) {
+type Step = add_member | remove_member | allocate | act(Action) | narrow | make_read_only | trim
+
+// How often each kind of step is taken on average, compared with the others.
+const weights: List<(Step, Int)> = [
+  (:add_member, 4),
+  (:remove_member, 3),
+  (:allocate, 18),
+  (:act(:claim), 12),
+  (:act(:release), 12),
+  (:act(:free), 12),
+  (:act(:write), 12),
+  (:act(:read), 5),
+  (:act(:freeze), 5),
+  (:narrow, 9),
+  (:make_read_only, 5),
+  (:trim, 5),
+]
+
+// Returns the steps that one run picks from. Each run has its own mix, since one kind of step can
+// keep another from getting far, as a freeze does a write or a trim.
+fn draw_mix(edit rng: random.Rng) -> List<Step> {
+  weights.flat_map(((step, weight)) => List.filled(rng.between(1, 2 * weight - 1), step))
+}
+
+fn World.take_step(edit self, edit rng: random.Rng, step: Step) {
   actor = pick(edit rng, @members.size)
   member = copy @members[actor]
-  roll = rng.below(100)
-  if roll < 3 {
-    @remove(actor)
-  } else if roll < 7 {
-    @add_member(edit rng)
-  } else if roll < 25 or @buffers.is_empty() {
-    @allocate(member, rng.below(if rng.chance(0.7) { 50 } else { 3000 }))
-  } else if @uses_trims and roll < 40 {
-    @try_trim(edit rng, member)
-  } else if @uses_limits {
-    @use_loan(edit rng, member)
-  } else {
-    number = pick(edit rng, @buffers.size)
-    offset = rng.below(@buffers[number].bytes.size + 3) - 1
-    @act(
-      Action.all[rng.below(4)],
-      member,
-      number,
-      @buffers[number].loans[0],
-      offset,
-      u8(rng.below(256)),
-    )
+  match if @buffers.is_empty() { Step.allocate } else { step } {
+    :add_member => @add_member(edit rng)
+    :remove_member => @remove(actor)
+    :allocate => @allocate(member, rng.below(if rng.chance(0.7) { 50 } else { 3000 }))
+    :act(action) => {
+      (number, loan, offset) = @pick_target(edit rng)
+      @act(action, member, number, loan, offset, u8(rng.below(256)))
+    }
+    :narrow => {
+      (number, loan, offset) = @pick_target(edit rng)
+      @narrow(number, loan, offset, rng.between(-1, max(loan.end - offset, 0) + 1))
+    }
+    :make_read_only => {
+      (number, loan, _) = @pick_target(edit rng)
+      view = Loan { ..loan, start: loan.start.read_only(), is_read_only: true }
+      @buffers[number].loans.push(view)
+    }
+    :trim => @try_trim(edit rng, member)
   }
 }
 
-// Acts through one of a buffer's addresses, or makes another from it, mostly in or near its reach.
-fn World.use_loan(edit self, edit rng: random.Rng, member: Member) {
+// Returns a buffer's number, one of its loans, and an offset that's mostly in or near that reach.
+fn World.pick_target(self, edit rng: random.Rng) -> (Int, Loan, Int) {
   number = pick(edit rng, @buffers.size)
-  loan = copy @buffers[number].loans[pick(edit rng, @buffers[number].loans.size)]
+  loan = @buffers[number].loans[pick(edit rng, @buffers[number].loans.size)]
   offset = if rng.chance(0.8) {
     rng.between(loan.first - 1, loan.end + 1)
   } else {
     rng.between(-1, @buffers[number].bytes.size + 1)
   }
 
-  match rng.below(10) {
-    0 => @buffers[number].loans.push(Loan {
-      ..loan,
-      start: loan.start.read_only(),
-      is_read_only: true,
-    })
-    1 | 2 => @narrow(number, loan, offset, rng.between(-1, max(loan.end - offset, 0) + 1))
-    else =>
-      @act(Action.all[rng.below(Action.all.size)], member, number, loan, offset, u8(rng.below(256)))
-  }
+  (number, loan, offset)
 }
 
 // Mostly asks as the owner, since anyone else is refused at once.
@@ -339,28 +348,27 @@ fn World.try_trim(edit self, edit rng: random.Rng, anyone: Member) {
   @trim(member, number, loan, rng.between(-1, end), rng.between(-1, end))
 }
 
-test "the heap agrees with a plain model, and ends up whole" (seed: u32, is_tight: Bool) {
+test "a tight heap agrees with a plain model, and ends up whole" (seed: u32) {
   set_time_limit(120s)
-  run_beside_model(seed, is_tight, uses_limits: false)
+  run_beside_model(seed, capacity: 2048)
 }
 
-test "it also agrees when addresses are limited and blocks are frozen" (seed: u32, is_tight: Bool) {
+test "a roomy heap agrees with a plain model, and ends up whole" (seed: u32) {
   set_time_limit(120s)
-  run_beside_model(seed, is_tight, uses_limits: true)
+  run_beside_model(seed, capacity: 1 << 18)
 }
 
-test "it also agrees when blocks are trimmed" (seed: u32, is_tight: Bool) {
+test "a heap of a size in between agrees with a plain model, and ends up whole" (seed: u32) {
   set_time_limit(120s)
-  run_beside_model(seed, is_tight, uses_limits: true, uses_trims: true)
+  run_beside_model(seed, capacity: 2048 << (seed % 8))
 }
 
-fn run_beside_model(seed: u32, is_tight: Bool, uses_limits: Bool, uses_trims: Bool = false) {
-  capacity = if is_tight { 2048 } else { 1 << 18 }
-  var rng = random.new(seed)
-  var world = World { heap: ClaimHeap.new(capacity, secret: 7), capacity, uses_limits, uses_trims }
+fn run_beside_model(seed: u32, capacity: Int) {
+  var rng = random.new(seed), world = World { heap: ClaimHeap.new(capacity, secret: 7), capacity }
+  mix = draw_mix(edit rng)
   for _ in 0..4 { world.add_member(edit rng) }
   for _ in 0..250 {
-    world.take_step(edit rng)
+    world.take_step(edit rng, mix[rng.below(mix.size)])
     world.expect_agreement()
   }
 
