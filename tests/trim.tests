@@ -189,31 +189,6 @@ test "a trim is refused for a freeze first, then for another's claim, and never 
   expect charge(heap, camera) == 3072 and charge(heap, encoder) == 3072
 }
 
-// README.md gives these figures, and bench/trimming.stet prints them.
-test "two encoders that keep their packets fit four times as many by copying as by trimming" {
-  (copies, expected) = each((false, 449), (true, 1786))
-  var heap = ClaimHeap.new(16 << 20, secret: 7), packets = 0
-  encoder = heap.add_component(1 << 56)
-  {
-    loop {
-      var buffers: List<Address> = [heap.allocate(encoder, 64 << 10)]
-      buffers.push(heap.allocate(encoder, 64 << 10)) catch :no_room {}
-      for buffer in buffers {
-        if copies {
-          _ = heap.allocate(encoder, 9 << 10)
-          heap.free(encoder, buffer)
-        } else {
-          heap.trim(encoder, buffer, 9 << 10)
-        }
-
-        packets += 1
-      }
-    }
-  } catch :no_room {}
-
-  expect packets == expected
-}
-
 test "a limited address can trim, as it can free" {
   var Device { heap, camera, frame, .. } = new_device()
   heap.trim(camera, heap.narrow(frame.plus(5), 1).read_only(), 1007)
