@@ -1,22 +1,14 @@
 // Times each call on a heap that fits in the cache and on a large one. Build it with optimizations.
 import claimheap { Address, ClaimHeap, Component }
 import random
+import /test/support/measure { best_of, no_quota, time }
 
 const rounds = 5
-const no_quota = 1 << 56
 
 // Prints the time for each of `calls` calls, in the fastest of a few rounds.
 fn report(name: Str, calls: Int, timed_round: fn() -> Duration fails claimheap.Refusal) {
-  var best = timed_round()
-  for _ in 1..rounds { best = min(best, timed_round()) }
-  nanoseconds = best.float_seconds() * 1e9 / F64(calls)
+  nanoseconds = best_of(rounds, timed_round).float_seconds() * 1e9 / F64(calls)
   Console.print("  {name.pad_end(48)}{nanoseconds.to_fixed(1).pad_start(7)} ns")
-}
-
-fn time(work: fn() fails claimheap.Refusal) -> Duration {
-  start = Clock.monotonic()
-  work()
-  Clock.monotonic() - start
 }
 
 fn add_blocks(edit heap: ClaimHeap, owner: Component, count: Int) -> List<Address> {

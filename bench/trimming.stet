@@ -1,6 +1,7 @@
 // Counts the packets that fit in 16 MiB when encoders allocate for the worst case, and then either
 // trim or copy. README.md quotes these figures.
-import claimheap { ClaimHeap, Refusal }
+import claimheap { ClaimHeap }
+import /test/support/measure { no_quota }
 
 const capacity = 16 << 20
 const worst_case = 64 << 10
@@ -9,7 +10,7 @@ const packet_size = 9 << 10
 // Each encoder has a large block before any finishes with its own. It stops when all are refused.
 fn count_packets(encoder_count: Int, copies: Bool) {
   var heap = ClaimHeap.new(capacity, secret: 7), packets = 0
-  encoders = List.filled_by(encoder_count, _ => heap.add_component(1 << 56))
+  encoders = List.filled_by(encoder_count, _ => heap.add_component(no_quota))
   loop {
     before = packets
     buffers = encoders.filter_map(encoder => {

@@ -1,12 +1,9 @@
 // Runs every call at the top of the largest region, where 32-bit positions could overflow. It needs
 // over 4 GiB of memory, so it's run by hand.
 import claimheap { ClaimHeap, Rights, block_cost, record_cost }
+import /test/support/measure { check, time }
 
 const capacity = (1 << 32) - 32
-
-fn check(holds: Bool, what: Str) {
-  if not holds { panic("it isn't true that {what}") }
-}
 
 fn main() {
   var heap = ClaimHeap.new(capacity, secret: 7)
@@ -33,9 +30,8 @@ fn main() {
   heap.trim(owner, packet.plus(capacity - 33), capacity - 48)
   check(heap.free_bytes() == 16 and heap.rights(window)?.size == 3, "one granule was cut off")
   check(heap.read(owner, window, 3).utf8() == "end", "a trimmed block keeps its bytes")
-  before_trim = Clock.monotonic()
-  heap.trim(owner, packet, 0)
-  Console.print("trimmed {capacity - 48} bytes in {Clock.monotonic() - before_trim}")
+  trim_time = time(() => heap.trim(owner, packet, 0))
+  Console.print("trimmed {capacity - 48} bytes in {trim_time}")
   heap.free(owner, heap.allocate(owner, capacity - 64))
   heap.free(owner, packet)
 
@@ -59,8 +55,7 @@ fn main() {
   // As many holdings as there can be.
   hoarder = heap.add_component(capacity)
   for _ in 0..capacity / block_cost(0) { _ = heap.allocate(hoarder, 0) }
-  start = Clock.monotonic()
-  heap.remove_component(hoarder)
+  removal_time = time(() => heap.remove_component(hoarder))
   check(heap.free_bytes() == capacity, "every empty block was freed")
-  Console.print("removed {capacity / block_cost(0)} blocks in {Clock.monotonic() - start}")
+  Console.print("removed {capacity / block_cost(0)} blocks in {removal_time}")
 }

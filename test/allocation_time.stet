@@ -1,20 +1,11 @@
 // Checks that the gaps which a component leaves don't slow down allocations, whether they're
 // granted or refused. One that looked through the gaps would be a hundred times slower or more, so
 // the limit can allow for a noisy machine.
-import claimheap { Address, Capacity, ClaimHeap, Component, Refusal, block_cost }
+import claimheap { Address, Capacity, ClaimHeap, Component, block_cost }
 import random
+import ./support/measure { best_of, check, no_quota, time }
 
 const max_slowdown = 10
-
-fn check(holds: Bool, what: Str) {
-  if not holds { panic("it isn't true that {what}") }
-}
-
-fn time(work: fn() fails Refusal) -> Duration {
-  start = Clock.monotonic()
-  work()
-  Clock.monotonic() - start
-}
 
 fn has_no_room(edit heap: ClaimHeap, owner: Component, size: Int) -> Bool {
   _ = heap.allocate(owner, size) catch refusal { return refusal == :no_room }
@@ -82,8 +73,8 @@ fn time_refusals(capacity: Capacity, size: Int, count: Int) -> Duration {
 // Returns the best times to be refused that, and to allocate, trim, claim and free in those gaps.
 fn time_calls(size: Int, gap_sizes: [Int]) -> (Duration, Duration) {
   var heap = ClaimHeap.new(gap_sizes.sum(gap => block_cost(gap) + block_cost(0)), secret: 7)
-  hog = heap.add_component(1 << 56)
-  victim = heap.add_component(1 << 56)
+  hog = heap.add_component(no_quota)
+  victim = heap.add_component(no_quota)
   for block in gap_sizes.map(gap => add_lone_block(edit heap, hog, gap)) { heap.free(hog, block) }
 
   refusals = best_of(20, () => time(() => {
@@ -117,12 +108,6 @@ fn is_fast_among_drawn_gaps(edit rng: random.Rng, scale: Int) -> Bool {
   few = time_calls(size, gap_sizes[..8])
   name = "{size} bytes, with gaps of {kinds} sizes"
   compare("refusals of {name}", many.0, few.0) and compare("uses of {name}", many.1, few.1)
-}
-
-fn best_of(rounds: Int, timed_round: fn() -> Duration fails Refusal) -> Duration {
-  var best = 1h
-  for _ in 0..rounds { best = min(best, timed_round()) }
-  best
 }
 
 fn compare(name: Str, among_gaps: Duration, usual: Duration) -> Bool {

@@ -3,8 +3,8 @@
 // claimants, a block's bytes or its own lists would be hundreds of times slower in the larger case,
 // so the limit can allow for a noisy machine.
 import claimheap { ClaimHeap, Component }
+import ./support/measure { best_of, check, no_quota, time }
 
-const no_quota = 1 << 56
 const max_slowdown = 25
 
 // Returns the best time to remove a component that has 20 blocks and a claim on each of 20 others.
@@ -24,21 +24,17 @@ fn removal_time(neighbors: Int, block_size: Int) -> Duration {
   // The leaver takes this slot, so it's neither the newest component nor the first claimant.
   heap.remove_component(early)
   free_before = heap.free_bytes()
-  var best = 1h
-  for _ in 0..100 {
+  best_of(100, () => {
     leaver = heap.add_component(no_quota)
     for block in lent {
       heap.claim(leaver, block)
       _ = heap.allocate(leaver, block_size)
     }
 
-    start = Clock.monotonic()
-    heap.remove_component(leaver)
-    best = min(best, Clock.monotonic() - start)
-    if heap.free_bytes() != free_before { panic("the removal left something behind") }
-  }
-
-  best
+    elapsed = time(() => heap.remove_component(leaver))
+    check(heap.free_bytes() == free_before, "the removal left nothing behind")
+    elapsed
+  })
 }
 
 // Each of these takes another path through a removal.
@@ -60,8 +56,7 @@ fn add_holding(edit heap: ClaimHeap, kind: Holding, leaver: Component, stayer: C
 
 // Returns the best time, in nanoseconds for each holding, to remove a component that has `count`.
 fn time_for_each(kind: Holding, count: Int) -> F64 {
-  var best = 1h
-  for _ in 0..5 {
+  best = best_of(5, () => {
     var heap = ClaimHeap.new(1 << 23, secret: 7)
     leaver = heap.add_component(no_quota)
     stayer = heap.add_component(no_quota)
@@ -72,10 +67,8 @@ fn time_for_each(kind: Holding, count: Int) -> F64 {
       _ = heap.allocate(stayer, 0)
     }
 
-    start = Clock.monotonic()
-    heap.remove_component(leaver)
-    best = min(best, Clock.monotonic() - start)
-  }
+    time(() => heap.remove_component(leaver))
+  })
 
   max(best, 1us).float_seconds() * 1e9 / F64(count)
 }
