@@ -1,11 +1,12 @@
 // Checks that the gaps which a component leaves don't slow down allocations, whether they're
 // granted or refused. One that looked through the gaps would be a hundred times slower or more, so
 // the limit can allow for a noisy machine.
-import claimheap { Address, Capacity, ClaimHeap, Component, block_cost }
+import claimheap { Address, ClaimHeap, Component, block_cost }
 import random
 import ./support/measure { best_of, check, no_quota, time }
 
 const max_slowdown = 10
+const large_heap = 128 << 20
 
 fn has_no_room(edit heap: ClaimHeap, owner: Component, size: Int) -> Bool {
   _ = heap.allocate(owner, size) catch refusal { return refusal == :no_room }
@@ -19,22 +20,33 @@ fn add_lone_block(edit heap: ClaimHeap, owner: Component, size: Int) -> Address 
   block
 }
 
-// Returns the time to fill `count` gaps of this size, among as many newer ones that are just too
-// small. The heap then has `unused` bytes, and room for `more` such blocks at its end.
-fn time_among_gaps(size: Int, count: Int, unused: Int, more: Int) -> Duration {
-  var heap = ClaimHeap.new(1 << 27, secret: 7)
-  owner = heap.add_component(1 << 27)
+// The room that `add_lone_block` takes.
+fn lone_cost(size: Int) -> Int { block_cost(size) + block_cost(0) }
+
+// The room for a lone block of this size, and for one that's just too small to make way for
+// another.
+fn pair_cost(size: Int) -> Int { lone_cost(size) + lone_cost(size - 16) }
+
+// Fills a large heap with `count` such pairs, and frees them. Returns the time to fill the larger
+// gaps again, among the smaller ones, which are newer.
+fn time_among_gaps(size: Int, count: Int) -> Duration {
+  var heap = ClaimHeap.new(large_heap, secret: 7)
+  owner = heap.add_component(large_heap)
   pairs = List.filled_by(count, _ => {
     (add_lone_block(edit heap, owner, size - 16), add_lone_block(edit heap, owner, size))
   })
 
   for (_, larger) in pairs { heap.free(owner, larger) }
   for (smaller, _) in pairs { heap.free(owner, smaller) }
-  check(heap.free_bytes() == (1 << 27) - count * 64, "only the empty blocks are left")
+  unused = large_heap - 2 * count * block_cost(0)
+  check(heap.free_bytes() == unused, "only the empty blocks are left")
 
   elapsed = time(() => for _ in 0..count { _ = heap.allocate(owner, size) })
-  check(heap.free_bytes() == unused, "the blocks cost what they should")
-  for _ in 0..more { _ = heap.allocate(owner, size) }
+  check(heap.free_bytes() == unused - count * block_cost(size), "the blocks cost what they should")
+
+  // The heap's end had no room for another pair, but may have for one more block.
+  room_at_end = large_heap - count * pair_cost(size)
+  if room_at_end >= block_cost(size) { _ = heap.allocate(owner, size) }
   check(has_no_room(edit heap, owner, size), "no other gap is that large")
   check(not has_no_room(edit heap, owner, size - 16), "the smaller gaps can be used")
   elapsed
@@ -42,15 +54,16 @@ fn time_among_gaps(size: Int, count: Int, unused: Int, more: Int) -> Duration {
 
 // Returns the time for as many allocations in a heap that was filled once, and is empty again.
 fn time_in_empty_heap(size: Int, count: Int) -> Duration {
-  var heap = ClaimHeap.new(1 << 27, secret: 7)
-  owner = heap.add_component(1 << 27)
-  heap.free(owner, heap.allocate(owner, (1 << 27) - 32))
+  var heap = ClaimHeap.new(large_heap, secret: 7)
+  owner = heap.add_component(large_heap)
+  heap.free(owner, heap.allocate(owner, large_heap - block_cost(0)))
   time(() => for _ in 0..count { _ = heap.allocate(owner, size) })
 }
 
 // Returns the best time for 10,000 refusals, once a hog has left `count` gaps that are just too
-// small.
-fn time_refusals(capacity: Capacity, size: Int, count: Int) -> Duration {
+// small. The heap has room for just those, and for one block that fits.
+fn time_refusals(size: Int, count: Int) -> Duration {
+  capacity = lone_cost(size) + count * lone_cost(size - 16)
   var heap = ClaimHeap.new(capacity, secret: 7)
   hog = heap.add_component(capacity)
   victim = heap.add_component(capacity)
@@ -60,7 +73,7 @@ fn time_refusals(capacity: Capacity, size: Int, count: Int) -> Duration {
   heap.free(hog, larger)
   for block in smaller { heap.free(hog, block) }
   check(heap.allocate(victim, size).position == larger.position, "the one gap that fits is found")
-  check(heap.free_bytes() == count * (size + 16), "the smaller gaps are left")
+  check(heap.free_bytes() == count * block_cost(size - 16), "the smaller gaps are left")
 
   best_of(5, () => time(() => {
     for _ in 0..10_000 {
@@ -72,7 +85,7 @@ fn time_refusals(capacity: Capacity, size: Int, count: Int) -> Duration {
 // Fills a heap with gaps of these sizes, freed in this order, which are all too small for `size`.
 // Returns the best times to be refused that, and to allocate, trim, claim and free in those gaps.
 fn time_calls(size: Int, gap_sizes: [Int]) -> (Duration, Duration) {
-  var heap = ClaimHeap.new(gap_sizes.sum(gap => block_cost(gap) + block_cost(0)), secret: 7)
+  var heap = ClaimHeap.new(gap_sizes.sum(gap => lone_cost(gap)), secret: 7)
   hog = heap.add_component(no_quota)
   victim = heap.add_component(no_quota)
   for block in gap_sizes.map(gap => add_lone_block(edit heap, hog, gap)) { heap.free(hog, block) }
@@ -93,6 +106,23 @@ fn time_calls(size: Int, gap_sizes: [Int]) -> (Duration, Duration) {
   }))
 
   (refusals, uses)
+}
+
+fn allocates_fast(size: Int) -> Bool {
+  count = large_heap / pair_cost(size)
+  compare(
+    "{count.with_commas()} allocations of {size.with_commas()} bytes",
+    best_of(3, () => time_among_gaps(size, count)),
+    best_of(3, () => time_in_empty_heap(size, count)),
+  )
+}
+
+fn refuses_fast(size: Int, gap_count: Int) -> Bool {
+  compare(
+    "10,000 refusals of {size.with_commas()} bytes",
+    time_refusals(size, gap_count),
+    time_refusals(size, 50),
+  )
 }
 
 // Draws gaps of a few sizes or of many, just short of a request of about `scale` bytes.
@@ -116,27 +146,13 @@ fn compare(name: Str, among_gaps: Duration, usual: Duration) -> Bool {
 }
 
 fn main() -> u8 {
+  // With its header, each of these sizes is 16 bytes over a power of two. So the gaps that are just
+  // too small are in its own size class, where a search has to tell them apart.
   are_fast = [
-    compare(
-      "63,072 allocations of 1,008 bytes",
-      best_of(3, () => time_among_gaps(1008, 63_072, unused: 64_586_240, more: 0)),
-      best_of(3, () => time_in_empty_heap(1008, 63_072)),
-    ),
-    compare(
-      "16,225 allocations of 4,080 bytes",
-      best_of(3, () => time_among_gaps(4080, 16_225, unused: 66_462_128, more: 1)),
-      best_of(3, () => time_in_empty_heap(4080, 16_225)),
-    ),
-    compare(
-      "10,000 refusals of 1,008 bytes",
-      time_refusals(52_801_072, 1008, 50_000),
-      time_refusals(53_872, 1008, 50),
-    ),
-    compare(
-      "10,000 refusals of 65,520 bytes",
-      time_refusals(655_745_584, 65_520, 10_000),
-      time_refusals(3_343_984, 65_520, 50),
-    ),
+    allocates_fast(1008),
+    allocates_fast(4080),
+    refuses_fast(1008, gap_count: 50_000),
+    refuses_fast(65_520, gap_count: 10_000),
   ]
 
   // There are six draws for each doubling from 64 bytes to 256 KiB.
