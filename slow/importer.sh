@@ -1,15 +1,16 @@
 #!/bin/sh
-# Adds the package to a new program that makes every call, and proves that program. An importer
-# proves the package's `proved require` lines again, without its saved proofs, and has to keep the
-# claims on ClaimHeap when it edits bytes in place. So a change can pass here and still break it.
-# It takes a minute or two the first time, so it is run by hand, from the top of the package.
+# Tries two hosts that import the package and make every call. A host proves part of the package
+# again, without its saved proofs, so a change can pass the gate and still break one.
+#
+# The first is an ordinary program. It has to prove the package's `proved require` lines, and that
+# the claims on ClaimHeap still hold when it edits bytes in place. The second makes its calls under
+# `must not panic`, where it also has to prove that none of the package's checks can fail.
+#
+# They take a minute or two, so this is run by hand, from the top of the package.
 set -e
-package=$PWD
-app=$(mktemp -d)
-trap 'rm -rf "$app"' EXIT
-cd "$app"
-mkdir src
-cp "$package/package.stet" .
+. test/support/host.sh
+
+# The ordinary host.
 cat > src/main.stet <<'END'
 import local/claimheap { ClaimHeap }
 
@@ -42,10 +43,9 @@ fn main() {
   Console.print("{heap.usage(borrower)?.charge else -1} {heap.free_bytes()}")
 }
 END
-stet add "$package" local/claimheap
 stet prove --thorough
 
-# A module under `must not panic` can make every call that README.md says never panics.
+# The host under `must not panic`, which can make every call but add_component there.
 cat > src/buffers.stet <<'END'
 must not panic
 

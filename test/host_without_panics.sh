@@ -3,13 +3,7 @@
 # stricter terms than the package's own `claim never panics`, so only a real one shows that it can.
 # slow/importer.sh does the same with every call.
 set -e
-package=$PWD
-host=$(mktemp -d)
-trap 'rm -rf "$host"' EXIT
-cd "$host"
-mkdir src
-cp "$package/package.stet" .
-stet add "$package" local/claimheap
+. test/support/host.sh
 
 cat > src/buffers.stet <<'END'
 must not panic
