@@ -7,7 +7,16 @@ if [ ! -r /proc/self/smaps_rollup ]; then
   exit 0
 fi
 
-stet build bench/resident_memory.stet -o tmp/resident_memory
+mkdir -p tmp
+program=tmp/resident_memory.stet
+trap 'rm -f "$program"' EXIT
+cat > "$program" <<'END'
+import /test/support/resident_memory
+
+fn main() -> u8 { resident_memory.run() }
+END
+stet build "$program" -o tmp/resident_memory
+
 for capacity in 3000000 40000000 268435456; do
   for block_size in 0 1000 65504 $((capacity - 32)); do
     tmp/resident_memory $capacity $block_size

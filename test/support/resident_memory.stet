@@ -2,6 +2,7 @@
 // heap's memory could be reused, so test/resident_memory.sh runs this anew for each.
 import claimheap { Capacity, ClaimHeap, block_cost }
 import io
+import ./measure { check }
 
 // This allows for the program's own code and stack. It's a quarter of the smallest part of the
 // index, in a heap of 256 MiB.
@@ -20,7 +21,7 @@ fn fill(edit heap: ClaimHeap, capacity: Capacity, block_size: Size) {
     heap.bytes(owner, heap.allocate(owner, block_size), block_size).fill(1)
   }
 
-  if heap.free_bytes() != capacity % block_cost(block_size) { panic("the heap isn't full") }
+  check(heap.free_bytes() == capacity % block_cost(block_size), "the heap is full")
   heap.remove_component(owner)
 
   // The second time, records take up some of the room.
@@ -29,7 +30,8 @@ fn fill(edit heap: ClaimHeap, capacity: Capacity, block_size: Size) {
   }
 }
 
-fn main() -> u8 {
+// Returns the exit code. It isn't named `main`, or stet would take this file for a script.
+pub fn run() -> u8 {
   [some(capacity), some(block_size)] = Env.args().map(arg => arg.to_int()) else {
     panic("it needs a capacity and a block size")
   }
