@@ -2,11 +2,15 @@
 // of the claimant's slot in turn, so it never needs balancing, and it's no deeper than a slot has
 // bits. With a plain list, one component's calls would be slowed by every other claimant.
 //
+// A component's slot is usually a small number, so a search takes the bits from the lowest up, and
+// counts its depth from the root. That leaves the records in no order, which is why the gaps have
+// a different tree, in gap_tree.stet.
+//
 // `trees` describes every block's tree, and exists only in proofs.
 
 part proofs/claim_tree
 
-import ./forest { Forest, Key, max_depth, place }
+import ./claim_forest { ClaimForest, Key, max_depth, place }
 import ./holdings { holder }
 import ./layout { Layout, Words }
 import ./memory { Chunk, Field, header_size, nil }
@@ -19,9 +23,9 @@ const left: Field = 24
 const right: Field = 28
 
 // The field that points to a record, or that would if there were one.
-pub type Link { parent: Chunk, field: Field }
+pub type RecordLink { parent: Chunk, field: Field }
 
-pub inline fn Link.record(self, region: Region, trees: ProofOnly<Forest>) -> Chunk {
+pub inline fn RecordLink.record(self, region: Region, trees: ProofOnly<ClaimForest>) -> Chunk {
   proved require are_in(trees, region) and @is_in(trees)
   claim result == @target(trees)
 
@@ -29,7 +33,7 @@ pub inline fn Link.record(self, region: Region, trees: ProofOnly<Forest>) -> Chu
 }
 
 // Gives a new block an empty tree.
-pub inline fn plant(edit region: Region, edit trees: ProofOnly<Forest>, block: Chunk) {
+pub inline fn plant(edit region: Region, edit trees: ProofOnly<ClaimForest>, block: Chunk) {
   proved require are_in(trees, region) and region.reserved(block) >= header_size
   proved require not trees.has(block) and not trees.blocks.has(block)
   claim are_in(trees, region) and identical(trees, (old trees).with_block(block))
@@ -39,7 +43,7 @@ pub inline fn plant(edit region: Region, edit trees: ProofOnly<Forest>, block: C
   trees = proof_only(trees.with_block(block))
 }
 
-pub inline fn is_empty(region: Region, trees: ProofOnly<Forest>, block: Chunk) -> Bool {
+pub inline fn is_empty(region: Region, trees: ProofOnly<ClaimForest>, block: Chunk) -> Bool {
   proved require are_in(trees, region) and trees.blocks.has(block)
   claim result == every slot: u32 { trees.record_of(block, slot) == nil }
   claim if result { are_in(trees.without_block(block), region) }
@@ -47,7 +51,13 @@ pub inline fn is_empty(region: Region, trees: ProofOnly<Forest>, block: Chunk) -
   record = region.get(block, root)
   prove record == nil or trees.record_of(block, trees.key(record).slot) != nil
   prove every slot: u32 { trees.record_of(block, slot) == nil or record != nil } by {
-    forest.has_ancestors(trees, block, slot, 0, trees.depth(trees.record_of(block, slot)))
+    claim_forest.has_record_at_each_depth(
+      trees,
+      block,
+      slot,
+      0,
+      trees.depth(trees.record_of(block, slot)),
+    )
   }
 
   record == nil
@@ -56,7 +66,7 @@ pub inline fn is_empty(region: Region, trees: ProofOnly<Forest>, block: Chunk) -
 // Says whether any component but this one has a record on the block.
 pub inline fn has_another(
   region: Region,
-  trees: ProofOnly<Forest>,
+  trees: ProofOnly<ClaimForest>,
   block: Chunk,
   slot: u32,
 ) -> Bool {
@@ -65,19 +75,24 @@ pub inline fn has_another(
 
   if is_empty(region, trees, block) { return false }
   record = region.get(block, root)
-  proof forest.root_is_alone_just_if_leaf(trees, block)
+  proof claim_forest.root_is_alone_just_if_leaf(trees, block)
   region.get(record, holder) != slot
     or region.get(record, left) != nil
     or region.get(record, right) != nil
 }
 
 // The link's record is nil if this component has no claim. Any change to the tree spoils the link.
-pub inline fn search(region: Region, trees: ProofOnly<Forest>, block: Chunk, slot: u32) -> Link {
+pub inline fn link_for_slot(
+  region: Region,
+  trees: ProofOnly<ClaimForest>,
+  block: Chunk,
+  slot: u32,
+) -> RecordLink {
   proved require are_in(trees, region) and trees.blocks.has(block)
   claim result.is_for(trees, block, slot)
 
   spec wanted = trees.record_of(block, slot)
-  var link = Link { parent: block, field: root }, path = slot
+  var link = RecordLink { parent: block, field: root }, path = slot
   loop {
     spec depth = link.depth(trees)
 
@@ -87,19 +102,19 @@ pub inline fn search(region: Region, trees: ProofOnly<Forest>, block: Chunk, slo
 
     record = link.record(region, trees)
     proof if wanted != nil {
-      forest.has_ancestors(trees, block, slot, depth, trees.depth(wanted))
+      claim_forest.has_record_at_each_depth(trees, block, slot, depth, trees.depth(wanted))
     }
 
     if record == nil or region.get(record, holder) == slot { return link }
 
     proof {
-      forest.a_place_has_one_depth(slot, depth, trees.key(record).slot, trees.depth(record))
+      claim_forest.a_place_has_one_depth(slot, depth, trees.key(record).slot, trees.depth(record))
       if depth == max_depth {
-        forest.a_path_names_its_slot(slot, trees.key(record).slot, depth)
+        claim_forest.a_path_names_its_slot(slot, trees.key(record).slot, depth)
       }
     }
 
-    link = Link { parent: record, field: if (path & 1) == 0 { left } else { right } }
+    link = RecordLink { parent: record, field: if (path & 1) == 0 { left } else { right } }
     path >>= 1
   }
 }
@@ -107,8 +122,8 @@ pub inline fn search(region: Region, trees: ProofOnly<Forest>, block: Chunk, slo
 // Puts a record where a search for its holder found none.
 pub inline fn insert(
   edit region: Region,
-  edit trees: ProofOnly<Forest>,
-  link: Link,
+  edit trees: ProofOnly<ClaimForest>,
+  link: RecordLink,
   record: Chunk,
 ) {
   spec key = Key { block: link.block(old trees), slot: (old region).words().get(record, holder) }
@@ -128,7 +143,7 @@ pub inline fn insert(
 
 // Takes out the record that a search found. Any leaf below it can take its place, since their slots
 // agree on the bits that led there.
-pub inline fn remove(edit region: Region, edit trees: ProofOnly<Forest>, link: Link) {
+pub inline fn remove(edit region: Region, edit trees: ProofOnly<ClaimForest>, link: RecordLink) {
   spec removed = link.target(old trees)
   proved require are_in(trees, region) and link.is_in(trees) and removed != nil
   claim are_in(trees, region) and changed_only_links(old region, region, old trees, nil)
@@ -137,7 +152,7 @@ pub inline fn remove(edit region: Region, edit trees: ProofOnly<Forest>, link: L
   record = link.record(region, trees)
   leaf_link = find_leaf(region, trees, link)
   leaf = leaf_link.record(region, trees)
-  proof forest.removal_keeps_shape(trees, record, leaf)
+  proof claim_forest.removal_keeps_shape(trees, record, leaf)
   proof removal_is_stored(trees, region.layout(), region.words(), link, leaf_link)
   region.set(leaf_link.parent, leaf_link.field, nil)
   if leaf != record {
@@ -150,7 +165,7 @@ pub inline fn remove(edit region: Region, edit trees: ProofOnly<Forest>, link: L
 }
 
 // Returns the link to a leaf at or below a link's record.
-inline fn find_leaf(region: Region, trees: ProofOnly<Forest>, top: Link) -> Link {
+inline fn find_leaf(region: Region, trees: ProofOnly<ClaimForest>, top: RecordLink) -> RecordLink {
   proved require are_in(trees, region) and top.is_in(trees) and top.target(trees) != nil
   claim result.is_in(trees) and trees.is_under(result.target(trees), top.target(trees))
   claim trees.is_leaf(result.target(trees))
@@ -166,8 +181,8 @@ inline fn find_leaf(region: Region, trees: ProofOnly<Forest>, top: Link) -> Link
     if child == nil { return link }
 
     proof {
-      forest.child_is_under(trees, leaf, child)
-      forest.paths_only_diverge(
+      claim_forest.child_is_under(trees, leaf, child)
+      claim_forest.places_agree_nearer_root(
         trees.key(child).slot,
         trees.key(leaf).slot,
         trees.depth(record),
@@ -175,12 +190,12 @@ inline fn find_leaf(region: Region, trees: ProofOnly<Forest>, top: Link) -> Link
       )
     }
 
-    (link, leaf) = (Link { parent: leaf, field }, child)
+    (link, leaf) = (RecordLink { parent: leaf, field }, child)
   }
 }
 
 // Returns all of a block's records, level by level.
-pub fn records(region: Region, trees: ProofOnly<Forest>, block: Chunk) -> List<Chunk> {
+pub fn records(region: Region, trees: ProofOnly<ClaimForest>, block: Chunk) -> List<Chunk> {
   proved require are_in(trees, region) and trees.blocks.has(block)
   claim every record in result { trees.has(record) and trees.key(record).block == block }
   claim every slot: u32 {
@@ -210,12 +225,12 @@ pub fn records(region: Region, trees: ProofOnly<Forest>, block: Chunk) -> List<C
 
 // The rest of this file is the vocabulary of the claims above.
 
-pub spec fn are_in(trees: Forest, region: Region) -> Bool {
+pub spec fn are_in(trees: ClaimForest, region: Region) -> Bool {
   region.is_sound() and trees.is_sound() and are_stored(trees, region.layout(), region.words())
 }
 
 // The headers have the links of just these trees.
-spec fn are_stored(trees: Forest, layout: Layout, words: Words) -> Bool {
+spec fn are_stored(trees: ClaimForest, layout: Layout, words: Words) -> Bool {
   opaque
 
   (every block: Chunk {
@@ -234,19 +249,19 @@ spec fn are_stored(trees: Forest, layout: Layout, words: Words) -> Bool {
     }
 }
 
-pub spec fn Link.is_in(self, trees: Forest) -> Bool {
+pub spec fn RecordLink.is_in(self, trees: ClaimForest) -> Bool {
   if @field == root { trees.blocks.has(@parent) } else { @field > root and trees.has(@parent) }
 }
 
-pub spec fn Link.block(self, trees: Forest) -> Chunk {
+pub spec fn RecordLink.block(self, trees: ClaimForest) -> Chunk {
   if @field == root { @parent } else { trees.key(@parent).block }
 }
 
-pub spec fn Link.depth(self, trees: Forest) -> Int {
+pub spec fn RecordLink.depth(self, trees: ClaimForest) -> Int {
   if @field == root { 0 } else { trees.depth(@parent) + 1 }
 }
 
-spec fn Link.place(self, trees: Forest) -> Int {
+spec fn RecordLink.place(self, trees: ClaimForest) -> Int {
   if @field == root {
     1
   } else {
@@ -254,10 +269,12 @@ spec fn Link.place(self, trees: Forest) -> Int {
   }
 }
 
-pub spec fn Link.target(self, trees: Forest) -> Chunk { trees.at(@block(trees), @place(trees)) }
+pub spec fn RecordLink.target(self, trees: ClaimForest) -> Chunk {
+  trees.at(@block(trees), @place(trees))
+}
 
 // A search for this slot passes through the link.
-spec fn Link.is_toward(self, trees: Forest, block: Chunk, slot: u32) -> Bool {
+spec fn RecordLink.is_toward(self, trees: ClaimForest, block: Chunk, slot: u32) -> Bool {
   @is_in(trees)
     and @block(trees) == block
     and @depth(trees) <= max_depth
@@ -265,12 +282,17 @@ spec fn Link.is_toward(self, trees: Forest, block: Chunk, slot: u32) -> Bool {
 }
 
 // A search for this slot ends at the link.
-pub spec fn Link.is_for(self, trees: Forest, block: Chunk, slot: u32) -> Bool {
+pub spec fn RecordLink.is_for(self, trees: ClaimForest, block: Chunk, slot: u32) -> Bool {
   @is_toward(trees, block, slot) and @target(trees) == trees.record_of(block, slot)
 }
 
 // Nothing has changed but the links of the trees, and those of `added`.
-pub spec fn changed_only_links(before: Region, after: Region, trees: Forest, added: Chunk) -> Bool {
+pub spec fn changed_only_links(
+  before: Region,
+  after: Region,
+  trees: ClaimForest,
+  added: Chunk,
+) -> Bool {
   after.has_chunks_of(before)
     and after.memory.has_payloads_of(before.memory)
     and every chunk: Chunk {
@@ -287,7 +309,7 @@ pub spec fn changed_only_links(before: Region, after: Region, trees: Forest, add
 }
 
 // A change that leaves the trees' own fields alone doesn't disturb them.
-pub proof fn stay_in(trees: Forest, before: Region, after: Region) {
+pub proof fn stay_in(trees: ClaimForest, before: Region, after: Region) {
   require are_in(trees, before) and after.is_sound()
   require every chunk: Chunk {
     (was, now) = (before.words(), after.words())

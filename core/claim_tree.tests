@@ -7,12 +7,12 @@ fn height(region: Region, record: Chunk) -> Int {
 
 test "the tree agrees with a Map, and is no deeper than a slot has bits" (seed: u32) {
   var rng = random.new(seed), region = Region.new(4096), model = Map<u32, Chunk>()
-  var trees: ProofOnly<Forest> = proof_only(Forest.empty())
+  var trees: ProofOnly<ClaimForest> = proof_only(ClaimForest.empty())
   block = try region.reserve(32)
   plant(edit region, edit trees, block)
   for _ in 0..300 {
     slot = u32(rng.below(64))
-    link = search(region, trees, block, slot)
+    link = link_for_slot(region, trees, block, slot)
     expect link.record(region, trees) == (model.get(slot) else nil)
     if model.swap_remove(slot) is some(record) {
       remove(edit region, edit trees, link)

@@ -111,7 +111,7 @@ pub proof fn replacement_keeps_shape(forest: GapForest, gap: Chunk, size: u32, h
 }
 
 // The way from a gap up to its root has no empty place.
-pub proof fn has_ancestors(forest: GapForest, gap: Chunk, height: Height) {
+pub proof fn has_gap_at_each_height(forest: GapForest, gap: Chunk, height: Height) {
   spec size = forest.size(gap)
 
   require forest.is_sound() and forest.has(gap)
@@ -120,7 +120,7 @@ pub proof fn has_ancestors(forest: GapForest, gap: Chunk, height: Height) {
   claim forest.is_under(gap, forest.at(height, prefix(size, height)))
 
   if height > forest.height(gap) {
-    has_ancestors(forest, gap, height - 1)
+    has_gap_at_each_height(forest, gap, height - 1)
     size_class.a_prefix_halves(size, height - 1)
   }
 }
@@ -135,7 +135,7 @@ pub proof fn last_child_is_enough(forest: GapForest, lower: Chunk, upper: Chunk)
   claim forest.size(child) >= forest.size(lower) or forest.is_under(lower, child)
 
   height = forest.height(upper) - 1
-  has_ancestors(forest, lower, height)
+  has_gap_at_each_height(forest, lower, height)
   size_class.a_prefix_halves(forest.size(lower), height)
 
   // If `lower` is on the left and there's a right child, that child is larger.
@@ -151,7 +151,7 @@ pub proof fn last_child_stays_under(forest: GapForest, gap: Chunk, upper: Chunk)
   claim forest.is_under(child, upper)
 
   size_class.a_prefix_halves(forest.size(child), forest.height(child))
-  size_class.paths_only_diverge(
+  size_class.prefixes_agree_higher_up(
     forest.size(child),
     forest.size(gap),
     forest.height(gap),

@@ -5,7 +5,10 @@
 // search goes left or right by each of the bits in which the class's sizes differ, from the highest
 // down. So a tree never needs balancing, and every size on a gap's left is smaller than every size
 // on its right. The gap's own size may be any that leads to it. Below 1 KiB a tree is just its
-// root.
+// root. A place's height is the number of bits that are left, so it falls as a search goes down.
+//
+// It's that order which finds a gap that's large enough. The trees in claim_tree.stet have none,
+// since they're only asked for an exact key.
 
 part proofs/gap_tree
 
@@ -30,7 +33,7 @@ pub type GapTrees {
 // A place in a class's tree, with the gap that's there or nil, and the field of the parent that
 // points to it. A root has no parent. The sizes that lead to the place differ in just the last
 // `height` bits of their numbers of granules.
-type Link { class: SizeClass, height: Height, parent: Chunk, field: Field, gap: Chunk }
+type GapLink { class: SizeClass, height: Height, parent: Chunk, field: Field, gap: Chunk }
 
 pub fn GapTrees.empty() -> GapTrees {
   claim identical(result.forest, GapForest.empty()) and result.is_sound()
@@ -78,7 +81,7 @@ pub inline fn GapTrees.put(edit self, edit memory: Memory, gap: Chunk, size: u32
   claim result == (old @forest).first(size) and @forest.first(size) == gap
   claim @forest.differs_only_at(old @forest, size)
 
-  link = @search(memory, size)
+  link = @link_for_size(memory, size)
   @replace(edit memory, link, gap)
   link.gap
 }
@@ -90,14 +93,14 @@ pub inline fn GapTrees.remove(edit self, edit memory: Memory, size: u32) {
   claim @are_in(memory) and changed_only_children(old memory, memory)
   claim @forest.first(size) == nil and @forest.differs_only_at(old @forest, size)
 
-  link = @search(memory, size)
+  link = @link_for_size(memory, size)
   leaf = @find_leaf(memory, link)
   @cut(edit memory, leaf)
   if leaf.gap != link.gap { @replace(edit memory, link, leaf.gap) }
 }
 
 // Returns the link to the gap of this size, or to where one would go.
-inline fn GapTrees.search(self, memory: Memory, size: u32) -> Link {
+inline fn GapTrees.link_for_size(self, memory: Memory, size: u32) -> GapLink {
   proved require @are_in(memory) and size % granule == 0
   claim result.is_toward(@forest, size) and result.gap == @forest.first(size)
 
@@ -113,12 +116,15 @@ inline fn GapTrees.search(self, memory: Memory, size: u32) -> Link {
     link = @child(memory, link, if (size >> (link.height + 3)) % 2 == 0 { left } else { right })
   }
 
-  proof if wanted != nil { gap_forest.has_ancestors(@forest, wanted, link.height) }
+  proof if wanted != nil {
+    gap_forest.has_gap_at_each_height(@forest, wanted, link.height)
+  }
+
   link
 }
 
 // Returns the link to a leaf at or below a link's gap.
-inline fn GapTrees.find_leaf(self, memory: Memory, top: Link) -> Link {
+inline fn GapTrees.find_leaf(self, memory: Memory, top: GapLink) -> GapLink {
   proved require @are_in(memory) and top.is_in(@forest) and top.gap != nil
   claim result.is_in(@forest) and @forest.is_under(result.gap, top.gap)
   claim @forest.last_child(result.gap) == nil
@@ -138,7 +144,7 @@ inline fn GapTrees.find_leaf(self, memory: Memory, top: Link) -> Link {
 }
 
 // Puts a gap in a link's place, over the same children.
-inline fn GapTrees.replace(edit self, edit memory: Memory, link: Link, gap: Chunk) {
+inline fn GapTrees.replace(edit self, edit memory: Memory, link: GapLink, gap: Chunk) {
   spec size = (old memory).layout.size(gap)
   proved require @are_in(memory) and link.is_toward(@forest, size)
   proved require gap != nil and memory.layout.gaps.has(gap) and not @forest.has(gap)
@@ -157,7 +163,7 @@ inline fn GapTrees.replace(edit self, edit memory: Memory, link: Link, gap: Chun
   proof roots_follow(old self, self, link, gap)
 }
 
-inline fn GapTrees.cut(edit self, edit memory: Memory, leaf: Link) {
+inline fn GapTrees.cut(edit self, edit memory: Memory, leaf: GapLink) {
   proved require @are_in(memory) and leaf.is_in(@forest)
   proved require leaf.gap != nil and @forest.last_child(leaf.gap) == nil
   claim @are_in(memory) and changed_only_children(old memory, memory)
@@ -169,7 +175,7 @@ inline fn GapTrees.cut(edit self, edit memory: Memory, leaf: Link) {
   proof roots_follow(old self, self, leaf, nil)
 }
 
-inline fn GapTrees.point(edit self, edit memory: Memory, link: Link, gap: Chunk) {
+inline fn GapTrees.point(edit self, edit memory: Memory, link: GapLink, gap: Chunk) {
   proved require memory.is_sound()
   proved require link.parent == nil or memory.layout.has_field(link.parent, link.field)
   claim memory.is_sound() and identical(memory.layout, (old memory).layout)
@@ -190,22 +196,23 @@ inline fn GapTrees.point(edit self, edit memory: Memory, link: Link, gap: Chunk)
   }
 }
 
-inline fn GapTrees.root(self, size: u32) -> Link {
+inline fn GapTrees.root(self, size: u32) -> GapLink {
   proved require @is_sound()
   claim result.is_toward(@forest, size) and result.height == class_height(size)
   claim result.class == class_number(size)
 
   class = class_of(size)
-  Link { class, height: height_of(size), parent: nil, field: left, gap: @roots[class] }
+  GapLink { class, height: height_of(size), parent: nil, field: left, gap: @roots[class] }
 }
 
-inline fn GapTrees.child(self, memory: Memory, link: Link, field: Field) -> Link {
+inline fn GapTrees.child(self, memory: Memory, link: GapLink, field: Field) -> GapLink {
   proved require @are_in(memory) and link.is_in(@forest) and link.gap != nil and link.height > 0
   proved require field == left or field == right
   claim result.is_in(@forest)
-  claim result == Link { ..link, height: link.height - 1, parent: link.gap, field, gap: result.gap }
+  claim result
+    == GapLink { ..link, height: link.height - 1, parent: link.gap, field, gap: result.gap }
 
-  Link {
+  GapLink {
     ..link,
     height: link.height - 1,
     parent: link.gap,
@@ -215,7 +222,7 @@ inline fn GapTrees.child(self, memory: Memory, link: Link, field: Field) -> Link
 }
 
 // Leads to the right child if there is one, and otherwise to the left.
-inline fn GapTrees.last_child(self, memory: Memory, link: Link) -> Link {
+inline fn GapTrees.last_child(self, memory: Memory, link: GapLink) -> GapLink {
   proved require @are_in(memory) and link.is_in(@forest) and link.gap != nil and link.height > 0
   claim result.is_in(@forest) and result.gap == @forest.last_child(link.gap)
   claim result.class == link.class and result.height == link.height - 1
@@ -278,12 +285,12 @@ pub spec fn are_stored(forest: GapForest, layout: Layout, words: Words) -> Bool 
   }
 }
 
-spec fn Link.prefix(self, forest: GapForest) -> Int {
+spec fn GapLink.prefix(self, forest: GapForest) -> Int {
   if @parent == nil { return @class - 32 * @height }
   2 * forest.prefix_of(@parent) + if @field == left { 0 } else { 1 }
 }
 
-spec fn Link.is_in(self, forest: GapForest) -> Bool {
+spec fn GapLink.is_in(self, forest: GapForest) -> Bool {
   @gap == forest.at(@height, @prefix(forest))
     and if @parent == nil {
       @height == root_height(@class)
@@ -295,17 +302,17 @@ spec fn Link.is_in(self, forest: GapForest) -> Bool {
 }
 
 // A search for this size passes through the link.
-spec fn Link.is_toward(self, forest: GapForest, size: u32) -> Bool {
+spec fn GapLink.is_toward(self, forest: GapForest, size: u32) -> Bool {
   @is_in(forest) and @prefix(forest) == prefix(size, @height)
 }
 
 // The headers, once the link points to this gap.
-spec fn Link.pointed(self, words: Words, gap: Chunk) -> Words {
+spec fn GapLink.pointed(self, words: Words, gap: Chunk) -> Words {
   if @parent == nil { words } else { words.set(@parent, @field, gap) }
 }
 
 // It has the same roots, but that the link points to this gap.
-spec fn GapTrees.has_roots_of(self, before: GapTrees, link: Link, gap: Chunk) -> Bool {
+spec fn GapTrees.has_roots_of(self, before: GapTrees, link: GapLink, gap: Chunk) -> Bool {
   every class: SizeClass {
     if link.parent == nil and class == link.class {
       @roots[class] == gap and @classes_with_gaps.has(class) == (gap != nil)

@@ -56,12 +56,12 @@ pub proof fn a_prefix_halves(size: u32, height: Height) {
 }
 
 // Two searches that are at the same place came the same way.
-pub proof fn paths_only_diverge(a: u32, b: u32, low: Height, high: Height) {
+pub proof fn prefixes_agree_higher_up(a: u32, b: u32, low: Height, high: Height) {
   require low <= high and prefix(a, low) == prefix(b, low)
   claim prefix(a, high) == prefix(b, high)
 
   if low < high {
-    paths_only_diverge(a, b, low, high - 1)
+    prefixes_agree_higher_up(a, b, low, high - 1)
     a_prefix_halves(a, high - 1)
     a_prefix_halves(b, high - 1)
   }

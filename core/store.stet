@@ -13,7 +13,7 @@ import ./address { Address }
 import ./block_index { BlockIndex }
 import ./chains { Chains }
 import ./claim_tree
-import ./forest { Forest }
+import ./claim_forest { ClaimForest }
 import ./holdings { holder }
 import ./layout { Layout, Words }
 import ./ledger { Entry, Ledger, cost_of_size, nobody }
@@ -44,7 +44,7 @@ pub type Store {
   pub readonly ledger: ProofOnly<Ledger>,
   block_lists: ProofOnly<Chains> = proof_only(Chains.empty()),
   record_lists: ProofOnly<Chains> = proof_only(Chains.empty()),
-  trees: ProofOnly<Forest> = proof_only(Forest.empty()),
+  trees: ProofOnly<ClaimForest> = proof_only(ClaimForest.empty()),
 }
 
 pub fn Store.new(capacity: Capacity, heap_secret: Int) -> Store {
@@ -298,7 +298,7 @@ inline fn Store.link_record(
     region: @region,
     trees: (old @trees).with_record(
       record,
-      forest.Key { block, slot: claimant },
+      claim_forest.Key { block, slot: claimant },
       @trees.depth(record),
     ),
     record_lists: (old @record_lists).with_first(claimant, record),
@@ -317,7 +317,7 @@ inline fn Store.link_record(
   proof survive_record_lists(written, @region, record)
 
   spec linked = self
-  link = claim_tree.search(@region, @trees, block, claimant)
+  link = claim_tree.link_for_slot(@region, @trees, block, claimant)
   claim_tree.insert(edit @region, edit @trees, link, record)
   proof lists_survive_trees(linked, @region, linked.trees, record)
 }
@@ -394,7 +394,7 @@ inline fn Store.unlink_record(edit self, record: Chunk, block: Chunk, edit first
     and first_claim == @first_claim(slot)
   claim @has_data_of(old self, record)
 
-  link = claim_tree.search(@region, @trees, block, @region.get(record, holder))
+  link = claim_tree.link_for_slot(@region, @trees, block, @region.get(record, holder))
   claim_tree.remove(edit @region, edit @trees, link)
   proof lists_survive_trees(old self, @region, old @trees, nil)
 
@@ -463,10 +463,10 @@ pub inline fn Store.record_of(self, block: Chunk, claimant: u32) -> Chunk? {
   proved require @is_sound() and @ledger.has(block)
   claim (result is not none) == (@ledger.claims(claimant, block) > 0)
   claim if result is some(record) {
-    @is_record(record) and @key(record) == forest.Key { block, slot: claimant }
+    @is_record(record) and @key(record) == claim_forest.Key { block, slot: claimant }
   }
 
-  record = claim_tree.search(@region, @trees, block, claimant).record(@region, @trees)
+  record = claim_tree.link_for_slot(@region, @trees, block, claimant).record(@region, @trees)
   if record == nil { none } else { record }
 }
 
@@ -692,7 +692,7 @@ pub spec fn Store.first_claim(self, slot: u32) -> Chunk { @record_lists.first(sl
 
 pub spec fn Store.is_record(self, chunk: Chunk) -> Bool { @trees.has(chunk) }
 
-pub spec fn Store.key(self, record: Chunk) -> forest.Key { @trees.key(record) }
+pub spec fn Store.key(self, record: Chunk) -> claim_forest.Key { @trees.key(record) }
 
 // The blocks that remain have the same bytes, and the other slots' lists start where they did.
 pub spec fn Store.spares_others(self, before: Store, actor: u32) -> Bool {
@@ -739,7 +739,7 @@ spec fn Store.has_structures_in(self, region: Region) -> Bool {
 }
 
 // The chunks in use are just the blocks and the records, so no memory leaks.
-spec fn sizes_match(ledger: Ledger, trees: Forest, index: BlockIndex, layout: Layout) -> Bool {
+spec fn sizes_match(ledger: Ledger, trees: ClaimForest, index: BlockIndex, layout: Layout) -> Bool {
   opaque
 
   every chunk: Chunk {
@@ -748,7 +748,7 @@ spec fn sizes_match(ledger: Ledger, trees: Forest, index: BlockIndex, layout: La
   }
 }
 
-spec fn holders_match(ledger: Ledger, trees: Forest, blocks: Chains, records: Chains) -> Bool {
+spec fn holders_match(ledger: Ledger, trees: ClaimForest, blocks: Chains, records: Chains) -> Bool {
   opaque
 
   every chunk: Chunk {
@@ -761,7 +761,7 @@ spec fn holders_match(ledger: Ledger, trees: Forest, blocks: Chains, records: Ch
 }
 
 // A component has a record on a block just when it has claims on it.
-spec fn counts_match(ledger: Ledger, trees: Forest) -> Bool {
+spec fn counts_match(ledger: Ledger, trees: ClaimForest) -> Bool {
   opaque
 
   every block: Chunk {
@@ -772,7 +772,7 @@ spec fn counts_match(ledger: Ledger, trees: Forest) -> Bool {
   }
 }
 
-spec fn headers_match(ledger: Ledger, trees: Forest, words: Words) -> Bool {
+spec fn headers_match(ledger: Ledger, trees: ClaimForest, words: Words) -> Bool {
   opaque
 
   every chunk: Chunk {
@@ -790,7 +790,12 @@ spec fn is_block_header(words: Words, block: Chunk, entry: Entry) -> Bool {
 
 spec fn padding_for(size: u32) -> Int { cost_of_size(size) - header_size - size }
 
-spec fn is_record_header(words: Words, record: Chunk, key: forest.Key, ledger: Ledger) -> Bool {
+spec fn is_record_header(
+  words: Words,
+  record: Chunk,
+  key: claim_forest.Key,
+  ledger: Ledger,
+) -> Bool {
   words.get(record, claimed_block) == key.block
     and words.get(record, claim_count) == ledger.claims(key.slot, key.block)
 }

@@ -3,10 +3,10 @@
 part of claim_tree
 
 proof fn insertion_is_stored(
-  trees: Forest,
+  trees: ClaimForest,
   layout: Layout,
   words: Words,
-  link: Link,
+  link: RecordLink,
   record: Chunk,
   key: Key,
 ) {
@@ -28,11 +28,11 @@ proof fn insertion_is_stored(
 }
 
 proof fn removal_is_stored(
-  trees: Forest,
+  trees: ClaimForest,
   layout: Layout,
   words: Words,
-  link: Link,
-  leaf_link: Link,
+  link: RecordLink,
+  leaf_link: RecordLink,
 ) {
   spec record = link.target(trees)
   spec leaf = leaf_link.target(trees)
@@ -48,7 +48,7 @@ proof fn removal_is_stored(
 
   claim are_stored(trees.without(record, leaf), layout, if leaf == record { cut } else { moved })
 
-  forest.removal_keeps_shape(trees, leaf, leaf)
+  claim_forest.removal_keeps_shape(trees, leaf, leaf)
   cut_is_stored(trees, layout, words, leaf_link)
   if leaf != record {
     prove trees.depth(leaf) > trees.depth(record)
@@ -57,7 +57,7 @@ proof fn removal_is_stored(
   }
 }
 
-proof fn cut_is_stored(trees: Forest, layout: Layout, words: Words, link: Link) {
+proof fn cut_is_stored(trees: ClaimForest, layout: Layout, words: Words, link: RecordLink) {
   spec leaf = link.target(trees)
 
   require trees.is_sound()
@@ -70,11 +70,11 @@ proof fn cut_is_stored(trees: Forest, layout: Layout, words: Words, link: Link) 
 
 // `after` is `before` with a record from outside it in the place of the link's own.
 proof fn move_is_stored(
-  before: Forest,
-  after: Forest,
+  before: ClaimForest,
+  after: ClaimForest,
   layout: Layout,
   words: Words,
-  link: Link,
+  link: RecordLink,
   leaf: Chunk,
 ) {
   spec record = link.target(before)
@@ -121,7 +121,7 @@ proof fn move_is_stored(
 }
 
 // `found` has the root, and the children of its first `done` records.
-spec fn has_children(trees: Forest, block: Chunk, found: [Chunk], done: Int) -> Bool {
+spec fn has_children(trees: ClaimForest, block: Chunk, found: [Chunk], done: Int) -> Bool {
   has_place(trees, block, found, 1) and every index, record in found {
     if index < done {
       has_place(trees, block, found, 2 * trees.place_of(record))
@@ -130,16 +130,16 @@ spec fn has_children(trees: Forest, block: Chunk, found: [Chunk], done: Int) -> 
   }
 }
 
-spec fn has_place(trees: Forest, block: Chunk, found: [Chunk], number: Int) -> Bool {
+spec fn has_place(trees: ClaimForest, block: Chunk, found: [Chunk], number: Int) -> Bool {
   trees.at(block, number) == nil or found.has(trees.at(block, number))
 }
 
 proof fn has_whole_tree(
-  trees: Forest,
+  trees: ClaimForest,
   block: Chunk,
   found: [Chunk],
   slot: u32,
-  depth: forest.Depth,
+  depth: claim_forest.Depth,
 ) {
   require trees.is_sound() and has_children(trees, block, found, found.size)
   claim has_place(trees, block, found, place(slot, depth))

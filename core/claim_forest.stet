@@ -12,7 +12,7 @@ pub type Depth = Int where 0 <= it <= max_depth
 // The block that a record claims, and its claimant's slot.
 pub data Key { block: Chunk, slot: u32 }
 
-pub spec data Forest {
+pub spec data ClaimForest {
   blocks: SpecSet<Chunk>,
   keys: SpecMap<Chunk, Key>,
   records: SpecMap<(Chunk, u32), Chunk>,
@@ -20,8 +20,8 @@ pub spec data Forest {
   occupants: SpecMap<(Chunk, Int), Chunk>,
 }
 
-pub spec fn Forest.empty() -> Forest {
-  Forest {
+pub spec fn ClaimForest.empty() -> ClaimForest {
+  ClaimForest {
     blocks: SpecSet(),
     keys: SpecMap(),
     records: SpecMap(),
@@ -30,21 +30,23 @@ pub spec fn Forest.empty() -> Forest {
   }
 }
 
-pub spec fn Forest.has(self, record: Chunk) -> Bool { @keys.has(record) }
+pub spec fn ClaimForest.has(self, record: Chunk) -> Bool { @keys.has(record) }
 
-pub spec fn Forest.key(self, record: Chunk) -> Key {
+pub spec fn ClaimForest.key(self, record: Chunk) -> Key {
   @keys.get(record) else Key { block: nil, slot: 0 }
 }
 
-pub spec fn Forest.record_of(self, block: Chunk, slot: u32) -> Chunk {
+pub spec fn ClaimForest.record_of(self, block: Chunk, slot: u32) -> Chunk {
   @records.get((block, slot)) else nil
 }
 
-pub spec fn Forest.depth(self, record: Chunk) -> Depth { @depths.get(record) else 0 }
+pub spec fn ClaimForest.depth(self, record: Chunk) -> Depth { @depths.get(record) else 0 }
 
-pub spec fn Forest.place_of(self, record: Chunk) -> Int { place(@key(record).slot, @depth(record)) }
+pub spec fn ClaimForest.place_of(self, record: Chunk) -> Int {
+  place(@key(record).slot, @depth(record))
+}
 
-pub spec fn Forest.at(self, block: Chunk, place_number: Int) -> Chunk {
+pub spec fn ClaimForest.at(self, block: Chunk, place_number: Int) -> Chunk {
   @occupants.get((block, place_number)) else nil
 }
 
@@ -58,7 +60,7 @@ pub spec fn place(slot: u32, depth: Depth) -> Int {
 }
 
 // The maps agree with each other, and each record but a root has a parent.
-pub spec fn Forest.is_sound(self) -> Bool {
+pub spec fn ClaimForest.is_sound(self) -> Bool {
   opaque
 
   (every record: Chunk {
@@ -85,16 +87,16 @@ pub spec fn Forest.is_sound(self) -> Bool {
     }
 }
 
-pub spec fn Forest.with_block(self, block: Chunk) -> Forest {
-  Forest { ..self, blocks: @blocks.with_key(block) }
+pub spec fn ClaimForest.with_block(self, block: Chunk) -> ClaimForest {
+  ClaimForest { ..self, blocks: @blocks.with_key(block) }
 }
 
-pub spec fn Forest.without_block(self, block: Chunk) -> Forest {
-  Forest { ..self, blocks: @blocks.without(block) }
+pub spec fn ClaimForest.without_block(self, block: Chunk) -> ClaimForest {
+  ClaimForest { ..self, blocks: @blocks.without(block) }
 }
 
-pub spec fn Forest.with_record(self, record: Chunk, key: Key, depth: Depth) -> Forest {
-  Forest {
+pub spec fn ClaimForest.with_record(self, record: Chunk, key: Key, depth: Depth) -> ClaimForest {
+  ClaimForest {
     ..self,
     keys: @keys.with_entry(record, key),
     records: @records.with_entry((key.block, key.slot), record),
@@ -104,9 +106,9 @@ pub spec fn Forest.with_record(self, record: Chunk, key: Key, depth: Depth) -> F
 }
 
 // Takes out a record, and moves a leaf into its place. The leaf may be the record itself.
-pub spec fn Forest.without(self, record: Chunk, leaf: Chunk) -> Forest {
+pub spec fn ClaimForest.without(self, record: Chunk, leaf: Chunk) -> ClaimForest {
   key = @key(record)
-  Forest {
+  ClaimForest {
     ..self,
     keys: @keys.without(record),
     records: @records.without((key.block, key.slot)),
@@ -117,7 +119,7 @@ pub spec fn Forest.without(self, record: Chunk, leaf: Chunk) -> Forest {
 }
 
 // It has the same blocks and records but this one, though others may have moved.
-pub spec fn Forest.is_without(self, before: Forest, record: Chunk) -> Bool {
+pub spec fn ClaimForest.is_without(self, before: ClaimForest, record: Chunk) -> Bool {
   key = before.key(record)
   identical(@blocks, before.blocks)
     and identical(@keys, before.keys.without(record))
@@ -125,7 +127,7 @@ pub spec fn Forest.is_without(self, before: Forest, record: Chunk) -> Bool {
 }
 
 // One record is the other, or is below it in the same tree.
-pub spec fn Forest.is_under(self, lower: Chunk, upper: Chunk) -> Bool {
+pub spec fn ClaimForest.is_under(self, lower: Chunk, upper: Chunk) -> Bool {
   @has(lower)
     and @has(upper)
     and @key(lower).block == @key(upper).block
@@ -133,12 +135,12 @@ pub spec fn Forest.is_under(self, lower: Chunk, upper: Chunk) -> Bool {
     and place(@key(lower).slot, @depth(upper)) == @place_of(upper)
 }
 
-pub spec fn Forest.is_leaf(self, record: Chunk) -> Bool {
+pub spec fn ClaimForest.is_leaf(self, record: Chunk) -> Bool {
   block = @key(record).block
   @at(block, 2 * @place_of(record)) == nil and @at(block, 2 * @place_of(record) + 1) == nil
 }
 
-pub proof fn removal_keeps_shape(forest: Forest, record: Chunk, leaf: Chunk) {
+pub proof fn removal_keeps_shape(forest: ClaimForest, record: Chunk, leaf: Chunk) {
   require forest.is_sound() and forest.is_under(leaf, record) and forest.is_leaf(leaf)
   claim forest.without(record, leaf).is_sound()
 }
@@ -150,11 +152,11 @@ pub proof fn a_place_has_one_depth(a: u32, a_depth: Depth, b: u32, b_depth: Dept
 }
 
 // Two searches that are at the same place came the same way.
-pub proof fn paths_only_diverge(a: u32, b: u32, shallow: Depth, deep: Depth) {
+pub proof fn places_agree_nearer_root(a: u32, b: u32, shallow: Depth, deep: Depth) {
   require shallow <= deep and place(a, deep) == place(b, deep)
   claim place(a, shallow) == place(b, shallow)
 
-  if shallow < deep { paths_only_diverge(a, b, shallow, deep - 1) }
+  if shallow < deep { places_agree_nearer_root(a, b, shallow, deep - 1) }
 }
 
 // A place and the bits that are left make up the whole slot.
@@ -166,15 +168,23 @@ pub proof fn a_path_names_its_slot(a: u32, b: u32, depth: Depth) {
 }
 
 // The way from the root to a record has no empty place.
-pub proof fn has_ancestors(forest: Forest, block: Chunk, slot: u32, shallow: Depth, deep: Depth) {
+pub proof fn has_record_at_each_depth(
+  forest: ClaimForest,
+  block: Chunk,
+  slot: u32,
+  shallow: Depth,
+  deep: Depth,
+) {
   require forest.is_sound() and shallow <= deep and forest.at(block, place(slot, deep)) != nil
   claim forest.at(block, place(slot, shallow)) != nil
 
-  if shallow < deep { has_ancestors(forest, block, slot, shallow, deep - 1) }
+  if shallow < deep {
+    has_record_at_each_depth(forest, block, slot, shallow, deep - 1)
+  }
 }
 
 // A child is one level below its parent, and its slot leads through the parent's place.
-pub proof fn child_is_under(forest: Forest, parent: Chunk, child: Chunk) {
+pub proof fn child_is_under(forest: ClaimForest, parent: Chunk, child: Chunk) {
   require forest.is_sound() and forest.has(parent) and forest.has(child)
   require forest.key(child).block == forest.key(parent).block
   require forest.place_of(child) / 2 == forest.place_of(parent)
@@ -182,7 +192,7 @@ pub proof fn child_is_under(forest: Forest, parent: Chunk, child: Chunk) {
 }
 
 // A tree has no record but its root just when the root has no children.
-pub proof fn root_is_alone_just_if_leaf(forest: Forest, block: Chunk) {
+pub proof fn root_is_alone_just_if_leaf(forest: ClaimForest, block: Chunk) {
   spec root = forest.at(block, 1)
 
   require forest.is_sound() and root != nil
@@ -197,6 +207,6 @@ pub proof fn root_is_alone_just_if_leaf(forest: Forest, block: Chunk) {
     }
   } by {
     depth = forest.depth(forest.record_of(block, slot))
-    if depth > 0 { has_ancestors(forest, block, slot, 1, depth) }
+    if depth > 0 { has_record_at_each_depth(forest, block, slot, 1, depth) }
   }
 }
