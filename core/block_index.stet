@@ -33,7 +33,7 @@ pub fn BlockIndex.new(capacity: Capacity) -> BlockIndex {
 }
 
 // The size of the live block that starts here, or 0 if none does.
-pub spec fn BlockIndex.size(self, block: Chunk) -> u32 { size_in(@sizes, block) }
+pub spec fn BlockIndex.size(self, block: Chunk) -> u32 { size_of_block_at(@sizes, block) }
 
 // It covers the positions up to this one.
 pub spec fn BlockIndex.end(self) -> Int { @starts.size * page_size }
@@ -122,7 +122,9 @@ pub fn BlockIndex.blocks(self) -> List<Chunk> {
 
 inline fn bit_for(block: Chunk) -> Bit { block / granule % 64 }
 
-spec fn size_in(sizes: SpecMap<Chunk, u32>, block: Chunk) -> u32 { sizes.get(block) else 0 }
+spec fn size_of_block_at(sizes: SpecMap<Chunk, u32>, block: Chunk) -> u32 {
+  sizes.get(block) else 0
+}
 
 // A bit is set just where a block starts, and no block starts inside another.
 spec fn marks_starts(starts: [u64], sizes: SpecMap<Chunk, u32>) -> Bool {
@@ -132,13 +134,15 @@ spec fn marks_starts(starts: [u64], sizes: SpecMap<Chunk, u32>) -> Bool {
     is_marked = block % granule == 0
       and block < starts.size * page_size
       and is_set(starts[block / page_size], block / granule % 64)
-    is_marked == (size_in(sizes, block) > 0)
+    is_marked == (size_of_block_at(sizes, block) > 0)
       and (not is_marked
-        or (block != nil and block + size_in(sizes, block) <= starts.size * page_size))
+        or (block != nil and block + size_of_block_at(sizes, block) <= starts.size * page_size))
   })
     and every a: Chunk {
       every b: Chunk {
-        if size_in(sizes, a) > 0 and size_in(sizes, b) > 0 and a < b { a + size_in(sizes, a) <= b }
+        if size_of_block_at(sizes, a) > 0 and size_of_block_at(sizes, b) > 0 and a < b {
+          a + size_of_block_at(sizes, a) <= b
+        }
       }
     }
 }
@@ -148,7 +152,9 @@ spec fn marks_overhangs(overhangs: [Chunk], sizes: SpecMap<Chunk, u32>) -> Bool 
 
   every page in 0..overhangs.size {
     overhangs[page] % granule == 0 and overhangs[page] <= page * page_size and every block: Chunk {
-      if block < page * page_size < block + size_in(sizes, block) { overhangs[page] == block }
+      if block < page * page_size < block + size_of_block_at(sizes, block) {
+        overhangs[page] == block
+      }
     }
   }
 }

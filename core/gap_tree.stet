@@ -15,7 +15,7 @@ part proofs/gap_tree
 import ./class_set { ClassSet }
 import ./gap_forest { GapForest }
 import ./layout { Layout, Words }
-import ./memory { Chunk, Field, Memory, nil, size_in, tag }
+import ./memory { Chunk, Field, Memory, nil, size_from_tag, tag }
 import ./size_class {
   Height, SizeClass, class_count, class_height, class_number, class_of, granule, height_of, prefix,
 }
@@ -234,7 +234,7 @@ inline fn size_of(memory: Memory, gap: Chunk) -> u32 {
   proved require memory.is_sound() and memory.layout.gaps.has(gap)
   claim result == memory.words.get(gap, tag) / granule * granule
 
-  size_in(memory.get(gap, tag))
+  size_from_tag(memory.get(gap, tag))
 }
 
 // The rest of this file is the vocabulary of the claims above.

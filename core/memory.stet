@@ -22,7 +22,7 @@ pub type Field = Int where 0 <= it < header_size and it % 4 == 0
 // granule.
 pub const tag: Field = 0
 
-pub inline fn size_in(tag_word: u32) -> u32 {
+pub inline fn size_from_tag(tag_word: u32) -> u32 {
   claim result == tag_word - tag_word % granule
 
   tag_word & 0xffff_fff0

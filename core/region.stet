@@ -12,7 +12,7 @@ import ./chains { Chains }
 import ./gap_forest { GapForest }
 import ./gap_tree { GapTrees }
 import ./layout { Layout, Words }
-import ./memory { Chunk, Field, Memory, header_size, nil, size_in, tag }
+import ./memory { Chunk, Field, Memory, header_size, nil, size_from_tag, tag }
 import ./size_class { granule }
 
 // Positions have 32 bits, and there's a spare granule at each end of the region.
@@ -89,7 +89,7 @@ pub inline fn Region.size_of(self, chunk: Chunk) -> u32 {
   proved require @is_sound() and @layout().has(chunk)
   claim result == if chunk == nil or chunk == @layout().end { 0 } else { @layout().size(chunk) }
 
-  size_in(@memory.get(chunk, tag))
+  size_from_tag(@memory.get(chunk, tag))
 }
 
 // Returns a chunk of exactly this size, or none if no gap is that large. Whatever is left of the
@@ -123,7 +123,7 @@ pub fn Region.release(edit self, chunk: Chunk) {
   claim @free_bytes == old @free_bytes + (old self).reserved(chunk)
 
   own_tag = @memory.get(chunk, tag)
-  size = size_in(own_tag)
+  size = size_from_tag(own_tag)
   @open_chunk(chunk)
   end = @widen_up(chunk, chunk + size)
   start = if (own_tag & follows_gap) != 0 { @widen_down(chunk, end) } else { chunk }
@@ -201,7 +201,7 @@ inline fn Region.widen_up(edit self, _start: Chunk, end: Chunk) -> Chunk {
     return end
   }
 
-  size = size_in(next_tag)
+  size = size_from_tag(next_tag)
   prove size == @layout().size(end) and not @layout().gaps.has(end +% size)
   @remove_gap(end, size)
   prove is_tiled(@layout(), _start)
@@ -274,7 +274,7 @@ inline fn Region.set_follows_gap(edit self, chunk: Chunk, is_after_gap: Bool) {
   @memory.set(
     chunk,
     tag,
-    size_in(@memory.get(chunk, tag)) + if is_after_gap { follows_gap } else { 0 },
+    size_from_tag(@memory.get(chunk, tag)) + if is_after_gap { follows_gap } else { 0 },
   )
 }
 
