@@ -69,11 +69,6 @@ pub spec fn Chains.are_linked(self, words: Words, next_field: Field) -> Bool {
           }
       }
     })
-    and every a: Chunk {
-      every b: Chunk {
-        a == b or @list_of(a) is none or @list_of(b) is none or @time(a) != @time(b)
-      }
-    }
 }
 
 pub spec fn Chains.have_same_links(self, before: Words, after: Words, next_field: Field) -> Bool {
