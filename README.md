@@ -176,7 +176,7 @@ These hold in every state that a heap can reach, whatever the components pass in
 **The host can still panic.** It does if it passes a capacity outside its range, or gives `add_component` or `block_cost` a number that's negative or over 2^56. So check such a number first if it comes from a plug-in. The proofs also assume that the system has memory for `ClaimHeap.new`, `block` and `blocks`.
 
 ### Where the proofs are
-The claims are in claimheap.stet and proved.stet. They're worded in terms of core/ledger.stet, a plain model of who holds what, which exists only in proofs. A program that imports the package proves part of it again, which adds about a minute to its first `stet prove` or release. After a change, run slow/importer.sh to check that one still can.
+The claims are in claimheap.stet and proved.stet. They're worded in terms of core/models/ledger.stet, a plain model of who holds what, which exists only in proofs. A program that imports the package proves part of it again, which adds about a minute to its first `stet prove` or release. After a change, run slow/importer.sh to check that one still can.
 
 ## What's only tested
 - That the time of a call doesn't grow with the number of gaps. test/allocation_time.stet compares allocations, refusals, trims, claims and frees among up to tens of thousands of gaps with those among few, at drawn sizes. core/region.tests checks the trees' shape.

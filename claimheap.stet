@@ -9,8 +9,9 @@ part proofs/claimheap
 
 import ./core/accounts { Accounts }
 import ./core/address
-import ./core/ledger { Ledger }
+import ./core/holdings { nobody }
 import ./core/memory { Chunk, nil }
+import ./core/models/ledger { Ledger }
 import ./core/region
 import ./core/store { Store }
 
@@ -396,7 +397,7 @@ pub fn ClaimHeap.release(edit self, claimant: Component, target: Address) fails 
 
 // What a first claim adds to a component's charge. An owner is already paying for the block.
 inline fn claim_cost(blocks: Store, block: Chunk, claimant: Component) -> Int {
-  proved require blocks.is_sound() and blocks.ledger.has(block) and claimant.slot != ledger.nobody
+  proved require blocks.is_sound() and blocks.ledger.has(block) and claimant.slot != nobody
 
   record_cost + if blocks.is_owner(block, claimant.slot) { 0 } else { Int(blocks.cost_of(block)) }
 }
@@ -766,7 +767,7 @@ spec fn ClaimHeap.is_true_of(self, description: Block, block: Chunk) -> Bool {
     and @offset(description.start) == 0
     and description.size == @store.ledger.entry(block).size
     and description.owner
-      == (if owner == ledger.nobody { none } else { some(@accounts.component_in(owner).id) })
+      == (if owner == nobody { none } else { some(@accounts.component_in(owner).id) })
     and @are_claimants(description.claimants, block)
 }
 

@@ -1,7 +1,7 @@
 // The table of components, with each one's quota and charge. It's kept apart from the region, so a
 // component that fills the region can't stop the host from adding another.
 
-import ./ledger { nobody }
+import ./holdings { nobody }
 import ./memory { Chunk, nil }
 
 // The authority to act as a component, so show it to no other. Its `id` is only a name, and is safe

@@ -10,10 +10,10 @@
 
 part proofs/claim_tree
 
-import ./claim_forest { ClaimForest, Key, max_depth, place }
 import ./holdings { holder }
-import ./layout { Layout, Words }
 import ./memory { Chunk, Field, header_size, nil }
+import ./models/claim_forest { ClaimForest, Key, max_depth, place }
+import ./models/layout { Layout, Words }
 import ./region { Region }
 
 // The field of a block's header that has the root.

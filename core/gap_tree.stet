@@ -13,9 +13,9 @@
 part proofs/gap_tree
 
 import ./class_set { ClassSet }
-import ./gap_forest { GapForest }
-import ./layout { Layout, Words }
 import ./memory { Chunk, Field, Memory, nil, size_from_tag, tag }
+import ./models/gap_forest { GapForest }
+import ./models/layout { Layout, Words }
 import ./size_class {
   Height, SizeClass, class_count, class_height, class_number, class_of, granule, height_of, prefix,
 }

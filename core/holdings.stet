@@ -3,15 +3,18 @@
 //
 //     tag | holder | previous holding | next holding
 
-import ./chains { Chains }
-import ./layout { Layout, Words }
 import ./memory { Chunk, Field, header_size, nil }
+import ./models/chains { Chains }
+import ./models/layout { Layout, Words }
 import ./region { Region }
 
 // The slot of the component that holds the chunk.
 pub const holder: Field = 4
 
-const previous_holding = chains.previous_field
+// The holder of a block that has been freed, and that only claims keep alive.
+pub const nobody: u32 = 0xffff_ffff
+
+const previous_holding = memory.previous_field
 const next_holding: Field = 12
 
 // `lists` has a list for each slot, and exists only in proofs.

@@ -2,7 +2,7 @@
 // whose proofs have to think about which bytes overlap. The others reason about `layout` and
 // `words`, which `is_sound` ties to the real bytes.
 
-import ./layout { Layout, Words }
+import ./models/layout { Layout, Words }
 import ./size_class { granule }
 
 // The position of a chunk's first byte.
@@ -21,6 +21,9 @@ pub type Field = Int where 0 <= it < header_size and it % 4 == 0
 // Every chunk starts with this field. It has the chunk's size, and flags in the bits below a
 // granule.
 pub const tag: Field = 0
+
+// Every kind of list keeps its backward link here.
+pub const previous_field: Field = 8
 
 pub inline fn size_from_tag(tag_word: u32) -> u32 {
   claim result == tag_word - tag_word % granule

@@ -8,11 +8,11 @@
 //
 // and the size at its end lets the chunk after it find its start. Two gaps are never adjacent.
 
-import ./chains { Chains }
-import ./gap_forest { GapForest }
 import ./gap_tree { GapTrees }
-import ./layout { Layout, Words }
 import ./memory { Chunk, Field, Memory, header_size, nil, size_from_tag, tag }
+import ./models/chains { Chains }
+import ./models/gap_forest { GapForest }
+import ./models/layout { Layout, Words }
 import ./size_class { granule }
 
 // Positions have 32 bits, and there's a spare granule at each end of the region.
@@ -21,7 +21,7 @@ pub const max_capacity = (1 << 32) - 2 * granule
 pub type Capacity = Int where 0 <= it <= max_capacity
 
 const next_gap: Field = 4
-const previous_gap = chains.previous_field
+const previous_gap = memory.previous_field
 
 const is_gap: u32 = 1
 const follows_gap: u32 = 2

@@ -11,13 +11,13 @@ part proofs/store
 
 import ./address { Address }
 import ./block_index { BlockIndex }
-import ./chains { Chains }
 import ./claim_tree
-import ./claim_forest { ClaimForest }
-import ./holdings { holder }
-import ./layout { Layout, Words }
-import ./ledger { Entry, Ledger, cost_of_size, nobody }
+import ./holdings { holder, nobody }
 import ./memory { Chunk, Field, header_size, nil }
+import ./models/chains { Chains }
+import ./models/claim_forest { ClaimForest }
+import ./models/layout { Layout, Words }
+import ./models/ledger { Entry, Ledger, cost_of_size }
 import ./region { Capacity, Region }
 import ./size_class { granule }
 

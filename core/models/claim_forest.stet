@@ -2,7 +2,7 @@
 // The places in a tree are numbered as in a binary heap: the root is 1, and the places below `n`
 // are `2 * n` and `2 * n + 1`.
 
-import ./memory { Chunk, nil }
+import ../memory { Chunk, nil }
 
 // A slot has 32 bits, so two slots part ways by this depth.
 pub const max_depth = 32

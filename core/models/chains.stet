@@ -1,11 +1,8 @@
 // What the proofs know about a family of doubly linked lists through the region, such as the free
 // lists. None of this exists in a build.
 
+import ../memory { Chunk, Field, nil, previous_field }
 import ./layout { Words }
-import ./memory { Chunk, Field, nil }
-
-// Every kind of list keeps its backward link here.
-pub const previous_field: Field = 8
 
 // Each list is named by a number. Chunks join at the front, so each is older than those before it,
 // which shows that a list has no cycle and reaches all of its members.

@@ -1,8 +1,8 @@
 // What the proofs know about the region: where its chunks are, and what their headers say. None of
 // this exists in a build. memory.stet proves that the real bytes agree with it.
 
-import ./memory { Chunk, Field, nil }
-import ./size_class { granule }
+import ../memory { Chunk, Field, nil }
+import ../size_class { granule }
 
 // The chunks of a region. The spare granules at `nil` and at `end` count as chunks that are in use.
 pub spec data Layout {

@@ -2,8 +2,8 @@
 // build. A place is named by its height, and by the prefix of the sizes that lead to it. The places
 // below prefix `p` have `2 * p` and `2 * p + 1`, and a root is one whose prefix is under 64.
 
-import ./memory { Chunk, nil }
-import ./size_class { Height, class_height, granule, prefix }
+import ../memory { Chunk, nil }
+import ../size_class { Height, class_height, granule, prefix }
 
 pub spec data GapForest {
   sizes: SpecMap<Chunk, u32>,

@@ -2,11 +2,9 @@
 // has how many claims on it. None of this exists in a build. store.stet proves that the region says
 // just what the ledger does.
 
-import ./address { Address }
-import ./memory { Chunk, nil }
-
-// The owner of a block that has been freed, and that only claims keep alive.
-pub const nobody: u32 = 0xffff_ffff
+import ../address { Address }
+import ../holdings { nobody }
+import ../memory { Chunk, nil }
 
 pub data Entry { size: u32, serial: u64, owner: u32, is_frozen: Bool = false }
 
