@@ -12,6 +12,7 @@ part proofs/store
 import ./address { Address }
 import ./block_index { BlockIndex }
 import ./claim_tree
+import ./details { Details, Padding }
 import ./holdings { holder, nobody }
 import ./memory { Chunk, Field, header_size, nil }
 import ./models/chains { Chains }
@@ -23,13 +24,8 @@ import ./size_class { granule }
 
 pub const record_size = 32
 
-// A block's size can need all 32 bits, which would leave none for a flag. So this field has just
-// the number of bytes that pad the block out to the size in its tag, plus `frozen_flag` once it's
-// frozen.
-const details: Field = 16
+const block_details: Field = 16
 const serial_number: Field = 24
-
-const frozen_flag: u32 = granule
 
 const claimed_block: Field = 16
 const claim_count: Field = 20
@@ -68,6 +64,12 @@ pub fn block_cost(size: Size) -> Int {
   claim result == cost_of_size(size)
 
   header_size + size.round_up(granule)
+}
+
+inline fn padding_of(size: u32) -> Padding {
+  claim result == padding_for(size)
+
+  u32(block_cost(size) - header_size - size)
 }
 
 pub fn Store.free_bytes(self) -> Int {
@@ -160,11 +162,11 @@ inline fn write_block(edit region: Region, block: Chunk, size: u32, serial: u64)
   claim region.is_sound()
     and region.has_chunks_of(old region)
     and region.differs_only_at(old region, block)
-  claim region.words().get(block, details) == padding_for(size)
+  claim region.words().get(block, block_details) == details.word_for(padding_for(size), false)
   claim region.words().get_wide(block, serial_number) == serial
   claim region.memory.payload(block) == repeated_byte(0, cost_of_size(size) - header_size)
 
-  region.set(block, details, u32(block_cost(size) - header_size - size))
+  region.set(block, block_details, Details { padding: padding_of(size) }.pack())
   region.set(block, serial_number, u32.wrap(serial))
   region.set(block, serial_number + 4, u32(serial >> 32))
   region.zero_payload(block, u32(block_cost(size)))
@@ -178,7 +180,7 @@ pub fn Store.freeze(edit self, block: Chunk) {
     and identical(@record_lists, old @record_lists)
 
   proof block_is_stored(self, block)
-  @region.set(block, details, @region.get(block, details) + frozen_flag)
+  @region.set(block, block_details, Details { ..@details_of(block), is_frozen: true }.pack())
   proof holdings.stay_listed(@block_lists, old @region, @region)
   proof holdings.stay_listed(@record_lists, old @region, @region)
   proof claim_tree.stay_in(@trees, old @region, @region)
@@ -190,8 +192,7 @@ pub fn Store.freeze(edit self, block: Chunk) {
 // Cuts a block down to this size, and gives the region any whole granules that it no longer needs.
 pub fn Store.trim(edit self, block: Chunk, size: u32) {
   spec saved = (old @ledger).cost(block) - cost_of_size(size)
-  proved require @is_sound() and @ledger.has(block) and not @ledger.entry(block).is_frozen
-  proved require size <= @ledger.entry(block).size
+  proved require @is_sound() and @ledger.has(block) and size <= @ledger.entry(block).size
   claim @is_sound() and identical(@ledger, (old @ledger).trimmed(block, size))
   claim @contents(block) == (old self).contents(block)[..size]
   claim every other: Chunk {
@@ -206,8 +207,9 @@ pub fn Store.trim(edit self, block: Chunk, size: u32) {
 
   proof block_is_stored(self, block)
   chunk_size = u32(block_cost(size))
+  trimmed = Details { ..@details_of(block), padding: padding_of(size) }
   @region.shrink(block, chunk_size)
-  @region.set(block, details, chunk_size - header_size - size)
+  @region.set(block, block_details, trimmed.pack())
   proof holdings.stay_listed(@block_lists, old @region, @region)
   proof holdings.stay_listed(@record_lists, old @region, @region)
   proof claim_tree.stay_in(@trees, old @region, @region)
@@ -584,14 +586,22 @@ pub inline fn Store.size_of(self, block: Chunk) -> Size {
   proved require @is_sound() and @ledger.has(block)
   claim result == @ledger.entry(block).size and @is_in_payload(block, block + header_size, result)
 
-  @region.size_of(block) - header_size - @region.get(block, details) % frozen_flag
+  @region.size_of(block) - header_size - @details_of(block).padding
 }
 
 pub inline fn Store.is_frozen(self, block: Chunk) -> Bool {
   proved require @is_sound() and @ledger.has(block)
   claim result == @ledger.entry(block).is_frozen
 
-  @region.get(block, details) >= frozen_flag
+  @details_of(block).is_frozen
+}
+
+inline fn Store.details_of(self, block: Chunk) -> Details {
+  proved require @is_sound() and @ledger.has(block)
+  claim result.padding == padding_for(@ledger.entry(block).size)
+  claim result.is_frozen == @ledger.entry(block).is_frozen
+
+  details.unpack(@region.get(block, block_details))
 }
 
 pub inline fn Store.cost_of(self, block: Chunk) -> u32 {
@@ -783,8 +793,8 @@ spec fn headers_match(ledger: Ledger, trees: ClaimForest, words: Words) -> Bool 
 
 spec fn is_block_header(words: Words, block: Chunk, entry: Entry) -> Bool {
   words.get(block, holder) == entry.owner
-    and words.get(block, details)
-      == padding_for(entry.size) + (if entry.is_frozen { frozen_flag } else { 0 })
+    and words.get(block, block_details)
+      == details.word_for(padding_for(entry.size), entry.is_frozen)
     and words.get_wide(block, serial_number) == entry.serial
 }
 

@@ -26,11 +26,12 @@ spec fn Store.has_data_of(self, before: Store, changed: Chunk) -> Bool {
     if chunk != changed and (before.trees.blocks.has(chunk) or before.trees.has(chunk)) {
       identical(@payload(chunk), before.payload(chunk))
         and now.get(chunk, holder) == was.get(chunk, holder)
-        and now.get(chunk, details) == was.get(chunk, details)
         and if before.trees.has(chunk) {
-          now.get(chunk, claim_count) == was.get(chunk, claim_count)
+          now.get(chunk, claimed_block) == was.get(chunk, claimed_block)
+            and now.get(chunk, claim_count) == was.get(chunk, claim_count)
         } else {
-          now.get_wide(chunk, serial_number) == was.get_wide(chunk, serial_number)
+          now.get(chunk, block_details) == was.get(chunk, block_details)
+            and now.get_wide(chunk, serial_number) == was.get_wide(chunk, serial_number)
         }
     }
   }
