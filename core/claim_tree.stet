@@ -308,10 +308,9 @@ pub spec fn changed_only_links(
     }
 }
 
-// A change that leaves the trees' own fields alone doesn't disturb them.
-pub proof fn stay_in(trees: ClaimForest, before: Region, after: Region) {
-  require are_in(trees, before) and after.is_sound()
-  require every chunk: Chunk {
+// A change has left the trees' own fields alone.
+pub spec fn are_spared(trees: ClaimForest, before: Region, after: Region) -> Bool {
+  every chunk: Chunk {
     (was, now) = (before.words(), after.words())
     (not trees.blocks.has(chunk)
         or (after.reserved(chunk) >= header_size and now.get(chunk, root) == was.get(chunk, root)))
@@ -321,6 +320,9 @@ pub proof fn stay_in(trees: ClaimForest, before: Region, after: Region) {
           and now.get(chunk, left) == was.get(chunk, left)
           and now.get(chunk, right) == was.get(chunk, right)))
   }
+}
 
+pub proof fn stay_in(trees: ClaimForest, before: Region, after: Region) {
+  require are_in(trees, before) and after.is_sound() and are_spared(trees, before, after)
   claim are_in(trees, after)
 }

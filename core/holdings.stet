@@ -92,17 +92,18 @@ pub spec fn changed_only_links(before: Region, after: Region, lists: Chains, add
     }
 }
 
-// A change that leaves the lists' own fields alone doesn't disturb them.
-pub proof fn stay_listed(lists: Chains, before: Region, after: Region) {
-  require are_listed(lists, before.layout(), before.words())
-  require every chunk: Chunk {
+// A change has left the lists' own fields alone.
+pub spec fn are_spared(lists: Chains, before: Region, after: Region) -> Bool {
+  lists.have_same_links(before.words(), after.words(), next_holding) and every chunk: Chunk {
     if lists.list_of(chunk) is not none {
       after.reserved(chunk) >= header_size
         and after.words().get(chunk, holder) == before.words().get(chunk, holder)
     }
   }
+}
 
-  require lists.have_same_links(before.words(), after.words(), next_holding)
+pub proof fn stay_listed(lists: Chains, before: Region, after: Region) {
+  require are_listed(lists, before.layout(), before.words()) and are_spared(lists, before, after)
   claim are_listed(lists, after.layout(), after.words())
 }
 

@@ -181,9 +181,7 @@ pub fn Store.freeze(edit self, block: Chunk) {
 
   proof block_is_stored(self, block)
   @region.set(block, block_details, Details { ..@details_of(block), is_frozen: true }.pack())
-  proof holdings.stay_listed(@block_lists, old @region, @region)
-  proof holdings.stay_listed(@record_lists, old @region, @region)
-  proof claim_tree.stay_in(@trees, old @region, @region)
+  proof structures_survive(old self, @region)
   @ledger = proof_only(@ledger.frozen(block))
   proof ledger.totals_follow(old @ledger, @ledger, block)
   proof ledger.liveness_follows(old @ledger, @ledger, block)
@@ -210,9 +208,7 @@ pub fn Store.trim(edit self, block: Chunk, size: u32) {
   trimmed = Details { ..@details_of(block), padding: padding_of(size) }
   @region.shrink(block, chunk_size)
   @region.set(block, block_details, trimmed.pack())
-  proof holdings.stay_listed(@block_lists, old @region, @region)
-  proof holdings.stay_listed(@record_lists, old @region, @region)
-  proof claim_tree.stay_in(@trees, old @region, @region)
+  proof structures_survive(old self, @region)
   @index.shrink(block, chunk_size)
   @ledger = proof_only(@ledger.trimmed(block, size))
   proof {
@@ -249,9 +245,7 @@ inline fn Store.unlink_block(edit self, block: Chunk, edit first_block: Chunk) {
 
   spec unlinked = self
   @region.set(block, holder, nobody)
-  proof holdings.stay_listed(@block_lists, unlinked.region, @region)
-  proof holdings.stay_listed(@record_lists, unlinked.region, @region)
-  proof claim_tree.stay_in(@trees, unlinked.region, @region)
+  proof structures_survive(unlinked, @region)
   @ledger = proof_only(@ledger.disowned(block))
   proof ledger.totals_follow(old @ledger, @ledger, block)
 }
@@ -489,9 +483,7 @@ pub inline fn Store.set_count(edit self, record: Chunk, count: u32) {
 
   proof record_is_stored(self, record)
   @region.set(record, claim_count, count)
-  proof holdings.stay_listed(@block_lists, old @region, @region)
-  proof holdings.stay_listed(@record_lists, old @region, @region)
-  proof claim_tree.stay_in(@trees, old @region, @region)
+  proof structures_survive(old self, @region)
   @ledger = proof_only(@ledger.with_claims(key.slot, key.block, count))
   proof ledger.totals_follow(old @ledger, @ledger, key.block)
   prove @ledger.claims(key.slot, key.block) > 0
