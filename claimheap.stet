@@ -12,6 +12,7 @@ import ./core/address
 import ./core/holdings { nobody }
 import ./core/memory { Chunk, nil }
 import ./core/models/ledger { Ledger }
+import ./core/reach
 import ./core/region
 import ./core/store { Store }
 
@@ -449,7 +450,7 @@ inline fn ClaimHeap.check_reach(self, block: Chunk, target: Address, size: Int) 
   claim succeeds == @reaches(target, size)
 
   if size < 0 { fail :negative_size }
-  if not @store.is_in_reach(block, target, size) { fail :out_of_bounds }
+  if not reach.covers(target, @store.extent_of(block), size) { fail :out_of_bounds }
 }
 
 // Copies bytes in, on the same terms as `bytes`.
@@ -501,7 +502,7 @@ pub fn ClaimHeap.narrow(self, target: Address, size: Int) -> Address fails Refus
 
   block = @store.find(target) else fail :no_such_block
   @check_reach(block, target, size)
-  @store.with_reach(block, target, size)
+  reach.narrowed(target, @store.extent_of(block), size)
 }
 
 // Says what an address allows, or returns none if it finds no block.
@@ -517,7 +518,7 @@ pub fn ClaimHeap.rights(self, target: Address) -> Rights? {
   claim never panics
 
   block = try @store.find(target)
-  (start, end) = @store.reach_of(block, target)
+  (start, end) = reach.bounds(target, @store.extent_of(block))
   Rights {
     position: start,
     size: end - start,

@@ -19,6 +19,7 @@ import ./models/chains { Chains }
 import ./models/claim_forest { ClaimForest }
 import ./models/layout { Layout, Words }
 import ./models/ledger { Entry, Ledger, cost_of_size }
+import ./reach { Extent }
 import ./region { Capacity, Region }
 import ./size_class { granule }
 
@@ -535,43 +536,12 @@ pub inline fn Store.start_of_newest(self, block: Chunk) -> Address {
   address.at(Int(block) + header_size, @last_serial, @heap_secret)
 }
 
-// Returns the first position that an address reaches in its block, and the one just past its last.
-pub inline fn Store.reach_of(self, block: Chunk, target: Address) -> (Int, Int) {
-  proved require @is_sound() and @ledger.leads_to(target, block)
-  claim result.0 == @ledger.reach_start(target) and result.1 == @ledger.reach_end(target)
+pub inline fn Store.extent_of(self, block: Chunk) -> Extent {
+  proved require @is_sound() and @ledger.has(block)
+  claim result.start == block + header_size and result.size == @ledger.entry(block).size
+  claim @is_in_payload(block, result.start, result.size)
 
-  start = Int(block) + header_size
-  size = @size_of(block)
-  (start + min(Int(target.low_limit), size), start + min(Int(target.high_limit), size))
-}
-
-// Says whether an address reaches `size` bytes from its position on. Every read and write asks, and
-// comparing with each limit in turn is faster than working out the reach.
-pub inline fn Store.is_in_reach(self, block: Chunk, target: Address, size: Int) -> Bool {
-  proved require @is_sound() and @ledger.leads_to(target, block) and size >= 0
-  claim result
-    == (@ledger.reach_start(target) <= target.position <= @ledger.reach_end(target) - size)
-
-  offset = target.position - header_size - block
-  if size > @size_of(block) - offset or size > target.high_limit - offset { return false }
-
-  // An empty block has just one position, and every reach is there.
-  offset >= target.low_limit or @size_of(block) == 0
-}
-
-// Returns the same address, reaching just `size` bytes of its block from its position on.
-pub fn Store.with_reach(self, block: Chunk, target: Address, size: Size) -> Address {
-  proved require @is_sound() and @ledger.leads_to(target, block)
-  proved require target.position + size <= @ledger.reach_end(target)
-  claim result.position == target.position and result.is_read_only == target.is_read_only
-  claim @ledger.leads_to(result, block)
-  claim @ledger.reach_start(result) == target.position
-    and @ledger.reach_end(result) == target.position + size
-
-  // An address that's narrowed to the reach that it already has stays equal to the original.
-  if @reach_of(block, target) == (target.position, target.position + size) { return target }
-  offset = target.position - header_size - block
-  target.with_limits(u32(offset), u32(offset + size))
+  Extent { start: Int(block) + header_size, size: @size_of(block) }
 }
 
 pub inline fn Store.size_of(self, block: Chunk) -> Size {
