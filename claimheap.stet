@@ -212,8 +212,7 @@ pub fn ClaimHeap.free(edit self, owner: Component, target: Address) fails Refusa
   claim terminates
 
   edit account = @accounts.get(owner) else fail :no_such_component
-  block = @store.find(target) else fail :no_such_block
-  if not @store.is_owner(block, owner.slot) { fail :not_owner }
+  block = find_owned(@store, owner, target)
   proof ledger.disowning(@store.ledger, owner.slot, block)
   if @store.record_of(block, owner.slot) is none { account.refund(@store.cost_of(block)) }
   @store.disown(block, edit account.first_block)
@@ -269,8 +268,7 @@ pub fn ClaimHeap.trim(edit self, owner: Component, target: Address, size: Int) f
   claim terminates
 
   edit account = @accounts.get(owner) else fail :no_such_component
-  block = @store.find(target) else fail :no_such_block
-  if not @store.is_owner(block, owner.slot) { fail :not_owner }
+  block = find_owned(@store, owner, target)
   if size < 0 { fail :negative_size }
   if size > @store.size_of(block) { fail :out_of_bounds }
   if size == @store.size_of(block) { return }
@@ -282,6 +280,9 @@ pub fn ClaimHeap.trim(edit self, owner: Component, target: Address, size: Int) f
   @store.trim(block, u32(size))
   proof ledger.totals_follow(before.store.ledger, @store.ledger, block)
   proof ledger.trimming(before.store.ledger, block, u32(size))
+
+  // An address that was cut off now finds nil. No other component kept its block, and none keeps
+  // nil, so they hold the same by way of that address as they did. The prover is slow to see that.
   prove every slot: u32 { not before.store.ledger.keeps(slot, nil) }
 }
 
@@ -306,8 +307,7 @@ pub fn ClaimHeap.freeze(edit self, owner: Component, target: Address) fails Refu
   claim terminates
 
   if @accounts.get(owner) is none { fail :no_such_component }
-  block = @store.find(target) else fail :no_such_block
-  if not @store.is_owner(block, owner.slot) { fail :not_owner }
+  block = find_owned(@store, owner, target)
   if @store.is_frozen(block) { return }
   @store.freeze(block)
   proof ledger.totals_follow(old @store.ledger, @store.ledger, block)
@@ -394,6 +394,19 @@ pub fn ClaimHeap.release(edit self, claimant: Component, target: Address) fails 
   @store.remove_record(record, edit account.first_claim)
   proof books_follow(before, @accounts, @store, claimant)
   proof ledger.same_block_or_none(before.store.ledger, @store.ledger, target)
+}
+
+// Returns the address's block, if the component owns it. This takes just the store, so that the
+// caller can go on editing the owner's account.
+inline fn find_owned(blocks: Store, owner: Component, target: Address) -> Chunk fails Refusal {
+  spec block_at_target = blocks.ledger.block_at(target)
+  proved require blocks.is_sound() and owner.slot != nobody
+  claim succeeds == blocks.ledger.owns(owner.slot, block_at_target)
+  claim if succeeds { result == block_at_target }
+
+  block = blocks.find(target) else fail :no_such_block
+  if not blocks.is_owner(block, owner.slot) { fail :not_owner }
+  block
 }
 
 // What a first claim adds to a component's charge. An owner is already paying for the block.
