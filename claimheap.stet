@@ -112,7 +112,8 @@ pub fn ClaimHeap.new(capacity: Capacity, secret: Int) -> ClaimHeap {
 // Adds a component that may be charged up to `quota` bytes. No memory is set aside for it.
 pub fn ClaimHeap.add_component(edit self, quota: Size) -> Component {
   claim (old self).usage(result) is none and @usage(result) == Usage { quota, charge: 0 }
-  claim others_are_untouched(old self, self, result) and blocks_are_intact(old self, self)
+  claim other_components_are_unaffected(old self, self, result)
+  claim live_blocks_have_same_bytes(old self, self)
   claim every target: Address { not @keeps(result, target) }
 
   component = @accounts.open(quota)
@@ -131,7 +132,8 @@ pub fn ClaimHeap.remove_component(edit self, component: Component) fails Refusal
     @is_live(target) == (old self).is_kept_by_another(component, target)
   }
 
-  claim others_are_untouched(old self, self, component) and blocks_are_intact(old self, self)
+  claim other_components_are_unaffected(old self, self, component)
+  claim live_blocks_have_same_bytes(old self, self)
   claim if fails { identical(self, old self) }
   claim never allocates
   claim never panics
@@ -163,7 +165,7 @@ pub fn ClaimHeap.allocate(edit self, owner: Component, size: Int) -> Address fai
       and not @is_frozen(result)
       and @contents(result) == repeated_byte(0, size)
       and @claims(owner, result) == 0
-      and other_blocks_are_untouched(old self, self, @block_at(result))
+      and other_blocks_have_same_keepers(old self, self, @block_at(result))
   }
 
   // So no stale address leads to the new block, until the serial numbers wrap after 2^64 blocks.
@@ -173,7 +175,7 @@ pub fn ClaimHeap.allocate(edit self, owner: Component, size: Int) -> Address fai
       == old @store.last_serial +% 1
   }
 
-  claim others_are_untouched(old self, self, owner)
+  claim other_components_are_unaffected(old self, self, owner)
   claim every target: Address {
     not (old self).is_live(target) or @has_same_block(old self, target)
   }
@@ -204,8 +206,9 @@ pub fn ClaimHeap.free(edit self, owner: Component, target: Address) fails Refusa
       and @is_charged(before, owner, if claims > 0 { 0 } else { -before.price(target) })
   }
 
-  claim other_blocks_are_untouched(before, self, before.block_at(target))
-  claim others_are_untouched(before, self, owner) and blocks_are_intact(before, self)
+  claim other_blocks_have_same_keepers(before, self, before.block_at(target))
+  claim other_components_are_unaffected(before, self, owner)
+  claim live_blocks_have_same_bytes(before, self)
   claim if fails { identical(self, old self) }
   claim never allocates
   claim never panics
@@ -260,8 +263,8 @@ pub fn ClaimHeap.trim(edit self, owner: Component, target: Address, size: Int) f
     if before.is_kept_by_another(owner, other) { @has_same_block(before, other) }
   }
 
-  claim other_blocks_are_untouched(before, self, before.block_at(target))
-  claim others_are_untouched(before, self, owner)
+  claim other_blocks_have_same_keepers(before, self, before.block_at(target))
+  claim other_components_are_unaffected(before, self, owner)
   claim if fails or size == was.size { identical(self, old self) }
   claim never allocates
   claim never panics
@@ -334,8 +337,9 @@ pub fn ClaimHeap.claim(edit self, claimant: Component, target: Address) fails Re
       and @is_charged(before, claimant, extra)
   }
 
-  claim other_blocks_are_untouched(before, self, before.block_at(target))
-  claim others_are_untouched(before, self, claimant) and blocks_are_intact(before, self)
+  claim other_blocks_have_same_keepers(before, self, before.block_at(target))
+  claim other_components_are_unaffected(before, self, claimant)
+  claim live_blocks_have_same_bytes(before, self)
   claim if fails { identical(self, old self) }
   claim never allocates
   claim never panics
@@ -372,8 +376,9 @@ pub fn ClaimHeap.release(edit self, claimant: Component, target: Address) fails 
       and @is_charged(before, claimant, -refund)
   }
 
-  claim other_blocks_are_untouched(before, self, before.block_at(target))
-  claim others_are_untouched(before, self, claimant) and blocks_are_intact(before, self)
+  claim other_blocks_have_same_keepers(before, self, before.block_at(target))
+  claim other_components_are_unaffected(before, self, claimant)
+  claim live_blocks_have_same_bytes(before, self)
   claim if fails { identical(self, old self) }
   claim never allocates
   claim never panics
@@ -840,7 +845,11 @@ spec fn holds_the_same(
 
 // Every component but the one that acted has the same quota and charge, owns the same blocks and
 // has the same claims, and none has come or gone.
-spec fn others_are_untouched(before: ClaimHeap, after: ClaimHeap, actor: Component) -> Bool {
+spec fn other_components_are_unaffected(
+  before: ClaimHeap,
+  after: ClaimHeap,
+  actor: Component,
+) -> Bool {
   every other: Component {
     other == actor
       or (after.usage(other) == before.usage(other)
@@ -849,7 +858,11 @@ spec fn others_are_untouched(before: ClaimHeap, after: ClaimHeap, actor: Compone
 }
 
 // Even the component that acted holds the same of every other block.
-spec fn other_blocks_are_untouched(before: ClaimHeap, after: ClaimHeap, changed: Chunk) -> Bool {
+spec fn other_blocks_have_same_keepers(
+  before: ClaimHeap,
+  after: ClaimHeap,
+  changed: Chunk,
+) -> Bool {
   every target: Address {
     if before.block_at(target) != changed and after.block_at(target) != changed {
       after.is_live(target) == before.is_live(target)
@@ -860,7 +873,7 @@ spec fn other_blocks_are_untouched(before: ClaimHeap, after: ClaimHeap, changed:
 
 // Each block that's still live has the same bytes and hasn't frozen or thawed, and no stale address
 // has come back to life.
-spec fn blocks_are_intact(before: ClaimHeap, after: ClaimHeap) -> Bool {
+spec fn live_blocks_have_same_bytes(before: ClaimHeap, after: ClaimHeap) -> Bool {
   every target: Address {
     not after.is_live(target) or after.has_same_block(before, target)
   }

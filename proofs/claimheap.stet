@@ -34,7 +34,7 @@ proof fn other_keepers_are_claimants(heap: ClaimHeap, owner: Component, target: 
 }
 
 proof fn only_others_blocks_remain(before: ClaimHeap, after: ClaimHeap, removed: Component) {
-  require others_are_untouched(before, after, removed) and not after.has(removed)
+  require other_components_are_unaffected(before, after, removed) and not after.has(removed)
   claim every target: Address {
     after.is_live(target) == before.is_kept_by_another(removed, target)
   }
