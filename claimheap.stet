@@ -2,10 +2,14 @@
 // quota, and the block then lives until its owner and every claimant have let go.
 //
 // The host keeps the heap, and makes each call on behalf of the component that asked for it.
+//
+// This file has the public calls, each with its claims. In parts/, vocabulary.stet defines the
+// words of those claims, laws.stet has the claims that belong to no one call, and helpers.stet has
+// the private functions.
 
 pub module
 
-part proofs/claimheap
+part parts/helpers, parts/laws, parts/vocabulary, proofs/claimheap
 
 import ./core/accounts { Accounts }
 import ./core/address
@@ -401,26 +405,6 @@ pub fn ClaimHeap.release(edit self, claimant: Component, target: Address) fails 
   proof ledger.same_block_or_none(before.store.ledger, @store.ledger, target)
 }
 
-// Returns the address's block, if the component owns it. This takes just the store, so that the
-// caller can go on editing the owner's account.
-inline fn find_owned(blocks: Store, owner: Component, target: Address) -> Chunk fails Refusal {
-  spec block_at_target = blocks.ledger.block_at(target)
-  proved require blocks.is_sound() and owner.slot != nobody
-  claim succeeds == blocks.ledger.owns(owner.slot, block_at_target)
-  claim if succeeds { result == block_at_target }
-
-  block = blocks.find(target) else fail :no_such_block
-  if not blocks.is_owner(block, owner.slot) { fail :not_owner }
-  block
-}
-
-// What a first claim adds to a component's charge. An owner is already paying for the block.
-inline fn claim_cost(blocks: Store, block: Chunk, claimant: Component) -> Int {
-  proved require blocks.is_sound() and blocks.ledger.has(block) and claimant.slot != nobody
-
-  record_cost + if blocks.is_owner(block, claimant.slot) { 0 } else { Int(blocks.cost_of(block)) }
-}
-
 // Returns `size` bytes from an address on, without copying them. They can't be changed through it.
 // The component has to be keeping the block alive, and the bytes have to be in the address's reach.
 pub fn ClaimHeap.read(self, keeper: Component, target: Address, size: Int) -> [u8] fails Refusal {
@@ -442,33 +426,6 @@ pub fn ClaimHeap.bytes(self, keeper: Component, target: Address, size: Int) -> e
   block = @check_access(keeper, target, size)
   if target.is_read_only or @store.is_frozen(block) { fail :read_only }
   @store.lend()[target.position..target.position + size]
-}
-
-// Returns the address's block.
-inline fn ClaimHeap.check_access(self, keeper: Component, target: Address, size: Int) -> Chunk
-    fails Refusal {
-  claim if succeeds {
-    result == @block_at(target) and @store.is_in_payload(result, target.position, size)
-  }
-
-  if @accounts.get(keeper) is none { fail :no_such_component }
-  block = @store.find(target) else fail :no_such_block
-  if not @store.is_keeper(block, keeper.slot) { fail :not_keeper }
-  @check_reach(block, target, size)
-
-  // This takes the place of the range check in `bytes`. Under `must not panic`, a host can use the
-  // claims to show that it never fails, which it can't for a check in a function that returns a
-  // place.
-  if not 0 <= target.position <= @store.lend().size - size { panic("a block is inside the region") }
-  block
-}
-
-inline fn ClaimHeap.check_reach(self, block: Chunk, target: Address, size: Int) fails Refusal {
-  proved require @store.ledger.leads_to(target, block)
-  claim succeeds == @reaches(target, size)
-
-  if size < 0 { fail :negative_size }
-  if not reach.covers(target, @store.extent_of(block), size) { fail :out_of_bounds }
 }
 
 // Copies bytes in, on the same terms as `bytes`.
@@ -576,32 +533,6 @@ pub fn ClaimHeap.blocks(self) -> List<Block> {
   @store.blocks().map(block => @describe(block, @store.start_of(block)))
 }
 
-fn ClaimHeap.claimants(self, block: Chunk) -> List<Claimant> {
-  proved require @store.ledger.has(block)
-  claim @are_claimants(result, block)
-
-  proof keepers_have_accounts(self, block)
-  counts = @store.claims_on(block)
-  var claimants = counts.map(((slot, claims)) => Claimant { id: @accounts.id_in(slot), claims })
-  prove every index, count in counts { @is_claimant(claimants[index], count.0, block) }
-  claimants.sort_by(claimant => claimant.id)
-  claimants
-}
-
-// The start is made by moving `target`, so that it allows no more than `target` does.
-fn ClaimHeap.describe(self, block: Chunk, target: Address) -> Block {
-  proved require @store.ledger.leads_to(target, block)
-  claim @is_true_of(result, block) and result.start.has_limits_of(target)
-
-  proof keepers_have_accounts(self, block)
-  Block {
-    start: target.plus(@store.start_of(block).position - target.position),
-    size: @store.size_of(block),
-    owner: @store.owner_of(block).map(slot => @accounts.id_in(slot)),
-    claimants: @claimants(block),
-  }
-}
-
 // Turns a bare position, such as one that a device reports, into an address in whichever block is
 // there now, with no limits. It's for the host, since a component could reach any block by guessing
 // numbers.
@@ -643,254 +574,4 @@ pub fn ClaimHeap.free_bytes(self) -> Int {
   claim never panics
 
   @store.free_bytes()
-}
-
-// A block lives until its owner and every claimant have let go, and no longer.
-pub proof fn a_block_lives_while_it_is_kept(heap: ClaimHeap, target: Address) {
-  claim heap.is_live(target) == any keeper: Component { heap.keeps(keeper, target) }
-
-  block = heap.block_at(target)
-  keepers_have_accounts(heap, block)
-  prove heap.store.ledger.has(block) == heap.store.ledger.is_kept(block)
-  prove every slot: u32 {
-    if heap.store.ledger.keeps(slot, block) { heap.keeps(heap.accounts.component_in(slot), target) }
-  }
-}
-
-// `bytes` gives a component just what it asked for of a block that it keeps, or else refuses.
-pub proof fn bytes_stay_inside(heap: ClaimHeap, keeper: Component, target: Address, size: Int) {
-  spec offset = heap.offset(target)
-  claim (heap.bytes(keeper, target, size) succeeds) == heap.may_write(keeper, target, size)
-  claim if heap.may_write(keeper, target, size) {
-    heap.bytes(keeper, target, size) == heap.contents(target)[offset..offset + size]
-  }
-}
-
-// None of the four ways to get one address from another allows a byte that the first didn't.
-pub proof fn no_address_gains_rights(heap: ClaimHeap, given: Address, offset: Int, size: Int) {
-  claim heap.allows_no_more(given.plus(offset), given)
-  claim heap.allows_no_more(given.read_only(), given)
-  claim if heap.narrow(given, size) succeeds {
-    heap.allows_no_more(heap.narrow(given, size), given)
-  }
-
-  claim if heap.block(given) is some(block) { heap.allows_no_more(block.start, given) }
-}
-
-// An address with no limits reaches all of its block, whatever size that is or is trimmed to.
-pub proof fn no_limits_means_whole_block(heap: ClaimHeap, target: Address) {
-  spec start = target.position - heap.offset(target)
-
-  require heap.is_live(target) and target.is_unlimited()
-
-  claim heap.reach_start(target) == start
-    and heap.reach_end(target) == start + heap.contents(target).size
-}
-
-// Wherever it's moved, a limited address finds the same block as its original. The claims on
-// `claim`, `release`, `free`, `trim` and `freeze` depend on nothing else about it.
-pub proof fn limits_govern_bytes_alone(heap: ClaimHeap, given: Address, offset: Int, size: Int) {
-  spec block = heap.block_at(given.plus(offset))
-  claim heap.block_at(given.read_only().plus(offset)) == block
-  claim if heap.narrow(given, size) succeeds {
-    heap.block_at(heap.narrow(given, size).plus(offset)) == block
-  }
-}
-
-// No address or handle works in two heaps unless their secrets are the same. So a forger has to
-// guess the secret exactly, and learns nothing from a guess that's close.
-pub proof fn heaps_share_nothing(a: ClaimHeap, b: ClaimHeap) {
-  require a.secret() != b.secret()
-  claim every target: Address { not (a.is_live(target) and b.is_live(target)) }
-  claim every component: Component { not (a.has(component) and b.has(component)) }
-}
-
-// The rest of this file is the vocabulary of the claims above. The ledger is a plain model of who
-// holds what, and the claims on `block` and `bytes` show that it's what a caller really sees.
-
-spec fn ClaimHeap.secret(self) -> Int { @accounts.secret() }
-
-spec fn ClaimHeap.has(self, component: Component) -> Bool { @accounts.has(component) }
-
-// Where the address's block is in the region, or nil if it's in no live block.
-spec fn ClaimHeap.block_at(self, target: Address) -> Chunk { @store.ledger.block_at(target) }
-
-spec fn ClaimHeap.is_live(self, target: Address) -> Bool { @block_at(target) != nil }
-
-spec fn ClaimHeap.owns(self, component: Component, target: Address) -> Bool {
-  @has(component) and @store.ledger.owns(component.slot, @block_at(target))
-}
-
-spec fn ClaimHeap.claims(self, component: Component, target: Address) -> Int {
-  if @has(component) { @store.ledger.claims(component.slot, @block_at(target)) } else { 0 }
-}
-
-spec fn ClaimHeap.keeps(self, component: Component, target: Address) -> Bool {
-  @owns(component, target) or @claims(component, target) > 0
-}
-
-spec fn ClaimHeap.is_kept_by_another(self, component: Component, target: Address) -> Bool {
-  any other: Component { other != component and @keeps(other, target) }
-}
-
-// What it costs to keep the address's block.
-spec fn ClaimHeap.price(self, target: Address) -> Int { @store.ledger.cost(@block_at(target)) }
-
-// All the bytes of the address's block.
-spec fn ClaimHeap.contents(self, target: Address) -> [u8] { @store.contents(@block_at(target)) }
-
-spec fn ClaimHeap.is_frozen(self, target: Address) -> Bool {
-  @store.ledger.entry(@block_at(target)).is_frozen
-}
-
-// How far into its block the address is.
-spec fn ClaimHeap.offset(self, target: Address) -> Int { target.position - 32 - @block_at(target) }
-
-spec fn ClaimHeap.reach_start(self, target: Address) -> Int { @store.ledger.reach_start(target) }
-
-spec fn ClaimHeap.reach_end(self, target: Address) -> Int { @store.ledger.reach_end(target) }
-
-// The `size` bytes from the address on are inside its block, and inside its reach.
-spec fn ClaimHeap.reaches(self, target: Address, size: Int) -> Bool {
-  @is_live(target)
-    and 0 <= @offset(target) <= @offset(target) + size <= @contents(target).size
-    and @reach_start(target) <= target.position <= @reach_end(target) - size
-}
-
-spec fn ClaimHeap.may_read(self, keeper: Component, target: Address, size: Int) -> Bool {
-  @keeps(keeper, target) and @reaches(target, size)
-}
-
-spec fn ClaimHeap.may_write(self, keeper: Component, target: Address, size: Int) -> Bool {
-  @may_read(keeper, target, size) and not target.is_read_only and not @is_frozen(target)
-}
-
-// Each byte that can be read or changed by moving `made` to it could be by moving `given` there.
-spec fn ClaimHeap.allows_no_more(self, made: Address, given: Address) -> Bool {
-  every position: Int {
-    if @reaches(made.plus(position -% made.position), 1) {
-      @reaches(given.plus(position -% given.position), 1)
-        and (made.is_read_only or not given.is_read_only)
-    }
-  }
-}
-
-// The description has the block's start and size, and names all of its keepers and nobody else.
-spec fn ClaimHeap.is_true_of(self, description: Block, block: Chunk) -> Bool {
-  opaque
-
-  claim if result { @block_at(description.start) == block }
-
-  owner = @store.ledger.entry(block).owner
-  @block_at(description.start) == block
-    and @offset(description.start) == 0
-    and description.size == @store.ledger.entry(block).size
-    and description.owner
-      == (if owner == nobody { none } else { some(@accounts.component_in(owner).id) })
-    and @are_claimants(description.claimants, block)
-}
-
-spec fn ClaimHeap.are_claimants(self, claimants: [Claimant], block: Chunk) -> Bool {
-  (every claimant in claimants {
-    any slot: u32 { @is_claimant(claimant, slot, block) }
-  })
-    and every slot: u32 {
-      @store.ledger.claims(slot, block) == 0
-        or any claimant in claimants { @is_claimant(claimant, slot, block) }
-    }
-}
-
-spec fn ClaimHeap.is_claimant(self, claimant: Claimant, slot: u32, block: Chunk) -> Bool {
-  opaque
-
-  claimant.id == @accounts.component_in(slot).id
-    and claimant.claims == @store.ledger.claims(slot, block) > 0
-}
-
-spec fn ClaimHeap.is_charged(self, before: ClaimHeap, component: Component, extra: Int) -> Bool {
-  before.usage(component) is some(was)
-    and @usage(component) is some(now)
-    and now.quota == was.quota
-    and now.charge == was.charge + extra
-}
-
-spec fn ClaimHeap.has_same_block(self, before: ClaimHeap, target: Address) -> Bool {
-  @block_at(target) == before.block_at(target)
-    and @contents(target) == before.contents(target)
-    and @is_frozen(target) == before.is_frozen(target)
-}
-
-// Once its block is trimmed to `size`, the address finds nothing if its position was cut off.
-// Otherwise it finds the block, with the same keepers, and reaches what's left of its reach.
-spec fn ClaimHeap.follows_trim(self, before: ClaimHeap, target: Address, size: Int) -> Bool {
-  offset = before.offset(target)
-  if offset > 0 and offset >= size { return not @is_live(target) }
-  end = target.position - offset + size
-  @block_at(target) == before.block_at(target)
-    and @is_frozen(target) == before.is_frozen(target)
-    and @reach_start(target) == min(before.reach_start(target), end)
-    and @reach_end(target) == min(before.reach_end(target), end)
-    and every component: Component { holds_the_same(before, self, component, target) }
-}
-
-spec fn holds_the_same(
-  before: ClaimHeap,
-  after: ClaimHeap,
-  component: Component,
-  target: Address,
-) -> Bool {
-  after.owns(component, target) == before.owns(component, target)
-    and after.claims(component, target) == before.claims(component, target)
-}
-
-// Every component but the one that acted has the same quota and charge, owns the same blocks and
-// has the same claims, and none has come or gone.
-spec fn other_components_are_unaffected(
-  before: ClaimHeap,
-  after: ClaimHeap,
-  actor: Component,
-) -> Bool {
-  every other: Component {
-    other == actor
-      or (after.usage(other) == before.usage(other)
-        and every target: Address { holds_the_same(before, after, other, target) })
-  }
-}
-
-// Even the component that acted holds the same of every other block.
-spec fn other_blocks_have_same_keepers(
-  before: ClaimHeap,
-  after: ClaimHeap,
-  changed: Chunk,
-) -> Bool {
-  every target: Address {
-    if before.block_at(target) != changed and after.block_at(target) != changed {
-      after.is_live(target) == before.is_live(target)
-        and every component: Component { holds_the_same(before, after, component, target) }
-    }
-  }
-}
-
-// Each block that's still live has the same bytes and hasn't frozen or thawed, and no stale address
-// has come back to life.
-spec fn live_blocks_have_same_bytes(before: ClaimHeap, after: ClaimHeap) -> Bool {
-  every target: Address {
-    not after.is_live(target) or after.has_same_block(before, target)
-  }
-}
-
-spec fn books_balance(table: Accounts, blocks: Store) -> Bool {
-  every slot: u32 {
-    if table.in_slot(slot) is some(account) {
-      is_account_of(account, blocks, slot)
-    } else {
-      blocks.first_block(slot) == nil and blocks.first_claim(slot) == nil
-    }
-  }
-}
-
-spec fn is_account_of(account: accounts.Account, blocks: Store, slot: u32) -> Bool {
-  account.charge == blocks.ledger.charge(slot)
-    and account.first_block == blocks.first_block(slot)
-    and account.first_claim == blocks.first_claim(slot)
 }
