@@ -420,7 +420,7 @@ pub fn ClaimHeap.read(self, keeper: Component, target: Address, size: Int) -> [u
 }
 
 // Returns bytes on the same terms as `read`, to change in place. So the address can't be read-only,
-// and the block can't be frozen.
+// and the block can't be frozen. Its claims are in parts/laws.stet.
 pub fn ClaimHeap.bytes(self, keeper: Component, target: Address, size: Int) -> edit [u8]
     fails Refusal {
   block = @check_access(keeper, target, size)

@@ -15,15 +15,6 @@ pub proof fn a_block_lives_while_it_is_kept(heap: ClaimHeap, target: Address) {
   }
 }
 
-// `bytes` gives a component just what it asked for of a block that it keeps, or else refuses.
-pub proof fn bytes_stay_inside(heap: ClaimHeap, keeper: Component, target: Address, size: Int) {
-  spec offset = heap.offset(target)
-  claim (heap.bytes(keeper, target, size) succeeds) == heap.may_write(keeper, target, size)
-  claim if heap.may_write(keeper, target, size) {
-    heap.bytes(keeper, target, size) == heap.contents(target)[offset..offset + size]
-  }
-}
-
 // None of the four ways to get one address from another allows a byte that the first didn't.
 pub proof fn no_address_gains_rights(heap: ClaimHeap, given: Address, offset: Int, size: Int) {
   claim heap.allows_no_more(given.plus(offset), given)
@@ -61,4 +52,24 @@ pub proof fn heaps_share_nothing(a: ClaimHeap, b: ClaimHeap) {
   require a.secret() != b.secret()
   claim every target: Address { not (a.is_live(target) and b.is_live(target)) }
   claim every component: Component { not (a.has(component) and b.has(component)) }
+}
+
+// `bytes` returns a place, so it can't have claims of its own. These two have them instead.
+
+// `bytes` gives a component just what it asked for of a block that it keeps, or else refuses.
+pub proof fn bytes_stay_inside(heap: ClaimHeap, keeper: Component, target: Address, size: Int) {
+  spec offset = heap.offset(target)
+  claim (heap.bytes(keeper, target, size) succeeds) == heap.may_write(keeper, target, size)
+  claim if heap.may_write(keeper, target, size) {
+    heap.bytes(keeper, target, size) == heap.contents(target)[offset..offset + size]
+  }
+}
+
+// Asking for bytes never panics, whatever the size, and gives just that many. Nothing calls this,
+// and it's here just for its claims.
+fn bytes_lent(heap: ClaimHeap, keeper: Component, target: Address, size: Int) -> Int fails Refusal {
+  claim if succeeds { result == size }
+  claim never panics
+
+  heap.bytes(keeper, target, size).size
 }
