@@ -1,8 +1,9 @@
 // No block is this large.
 const no_limit: u32 = 0xffff_ffff
 
-// An address is a position in the region, with the serial number of the block that it came from. A
-// heap never uses a serial number twice, so a stale address can't lead to someone else's new block.
+// An address is a position in the region, with the serial number of the block that it came from.
+// Each new block takes the next number, so a stale address can't lead to someone else's new block
+// until the numbers wrap, after 2^64 blocks.
 // The secret has a field of its own, so that no address is ever equal to one from another heap.
 //
 // Its reach is whatever its block has from offset `low_limit` up to `high_limit`. Both count from

@@ -25,7 +25,8 @@ pub fn BlockIndex.new(capacity: Capacity) -> BlockIndex {
 
   pages = (granule + capacity).ceil_div(page_size)
 
-  // `filled_by` writes each item, so the memory is taken now. `filled` would only reserve it.
+  // The memory has to be taken now, and `filled` would only reserve a list of zeros. Memory.new
+  // fills with another byte, but an empty index has to be zeros, so `filled_by` writes each one.
   BlockIndex {
     starts: List.filled_by(pages, _ => u64(0)),
     overhangs: List.filled_by(pages, _ => nil),

@@ -69,7 +69,9 @@ pub fn Memory.new(end: Chunk) -> Memory {
   claim result.is_sound() and identical(result.layout, Layout.empty(end))
   claim result.layout.gap_bytes() == 0
 
-  // The system wouldn't supply a page of zeros until a component first wrote to it.
+  // The memory has to be taken now, and a list of zeros is only reserved until it's first written.
+  // Any other byte will do here, since each block is zeroed when it's allocated. BlockIndex.new
+  // needs its zeros, so it has to take its memory another way.
   Memory { bytes: List.filled(Int(end) + granule, u8(0xff)), layout: proof_only(Layout.empty(end)) }
 }
 

@@ -34,7 +34,7 @@ fn main() {
   Console.print("The camera is shut down.")
   print_keepers(heap, pixels)
 
-  Console.print("The encoder reads \"{heap.bytes(encoder, pixels, 7).utf8_lossy()}\", and lets go.")
+  Console.print("The encoder reads \"{heap.read(encoder, pixels, 7).utf8_lossy()}\", and lets go.")
   heap.release(encoder, pixels)
   print_keepers(heap, pixels)
 }
