@@ -26,7 +26,7 @@ pub type Account {
 pub fn Account.can_afford(self, cost: Int) -> Bool { cost <= @quota - @charge }
 
 pub fn Account.pay(edit self, cost: Size) {
-  // A host under `must not panic` couldn't use this if it called `can_afford`.
+  // This mustn't call `can_afford`. See "Hosts under `must not panic`" in core/README.md.
   proved require cost <= @quota - @charge
 
   @charge += cost

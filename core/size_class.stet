@@ -24,9 +24,8 @@ pub fn class_of(size: u32) -> SizeClass {
   height * 32 + Int(size >> (height + 4))
 }
 
-// The same, in forms that keep the bit tricks out of the allocator's proofs. A host under
-// `must not panic` can't use a `proved require` that leads to ordinary code, so these call only
-// what's built in, which `bit_width` isn't.
+// The same, in forms that keep the bit tricks out of the allocator's proofs. These mustn't call
+// `bit_width` or the code above. See "Hosts under `must not panic`" in core/README.md.
 pub spec fn class_height(size: u32) -> Height {
   opaque
 

@@ -34,9 +34,7 @@ inline fn ClaimHeap.check_access(self, keeper: Component, target: Address, size:
   if not @store.is_keeper(block, keeper.slot) { fail :not_keeper }
   @check_reach(block, target, size)
 
-  // This takes the place of the range check in `bytes`. Under `must not panic`, a host can use the
-  // claims to show that it never fails, which it can't for a check in a function that returns a
-  // place.
+  // This never fails, but has to stay. See "Hosts under `must not panic`" in core/README.md.
   if not 0 <= target.position <= @store.lend().size - size { panic("a block is inside the region") }
   block
 }

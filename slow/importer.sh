@@ -4,7 +4,7 @@
 #
 # The first is an ordinary program. It has to prove the package's `proved require` lines, and that
 # the claims on ClaimHeap still hold when it edits bytes in place. The second makes its calls under
-# `must not panic`, where it also has to prove that none of the package's checks can fail.
+# `must not panic`, on the stricter terms that core/README.md explains.
 #
 # They take a minute or two, so this is run by hand, from the top of the package.
 set -e
