@@ -34,7 +34,6 @@ These are the ones that neither SPEC.md nor README.md gives.
 - A capacity is rounded down to a multiple of 16. Of the gaps that fit, an allocation may get any.
 - A block may be empty, and is found by its start. For any other, an address finds nothing while it's
   past the last byte.
-- A component can have up to 4,294,967,295 claims on one block. One more is refused.
 - `free` never undoes a claim, even the owner's own, and `release` never frees as the owner.
 - Component ids count up from 1, and a heap never reuses one.
 
@@ -59,8 +58,7 @@ A call is refused as `:no_such_component` first, if it takes a component, and th
 - A frozen block doesn't make its addresses count as read-only in their rights.
 - A range of no bytes is in a reach from its first position to just past its last byte, so long as
   the address still finds its block.
-- After a trim, an address reaches the part of its reach that's left, and one with no limits reaches
-  the whole block. A reach that began past the new end, even an empty one, has no bytes and is at
-  that end.
-- Addresses with different limits are unequal, even if a trim has left them the same reach. One
-  that's narrowed to the reach that it already has is equal to the original.
+- A reach that began past a trimmed block's new end, even an empty one, has no bytes and is at that
+  end.
+- Addresses with different limits are unequal, and one that's narrowed to the reach that it already
+  has is equal to the original. Two whose reaches become the same by a trim needn't be equal.
