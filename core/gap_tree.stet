@@ -52,11 +52,14 @@ pub inline fn GapTrees.find(self, memory: Memory, size: u32) -> Chunk? {
 
   var link = @root(size)
 
-  // Every gap of the class is under its root.
-  prove @leads_to_a_fit(link.gap, size) by { root_leads_to_a_fit(self, size) }
+  prove @leads_to_a_fit(link.gap, size) by {
+    // Every gap of the class is under its root.
+    root_leads_to_a_fit(self, size)
+  }
 
   // The largest gap of a class is somewhere on the path that keeps to the right.
   while link.gap != nil {
+    // The search stays in the size's own class.
     invariant link.is_in(@forest) and link.class == class_number(size)
 
     // No step gives up the last gap that fits.
@@ -131,6 +134,7 @@ inline fn GapTrees.find_leaf(self, memory: Memory, top: GapLink) -> GapLink {
 
   var link = top
   while link.height > 0 {
+    // So the leaf that it ends at can take the top's place.
     invariant link.is_in(@forest) and @forest.is_under(link.gap, top.gap)
     decreases link.height
 

@@ -216,7 +216,6 @@ pub fn Store.trim(edit self, block: Chunk, size: u32) {
     prove @has_data_of(old self, block)
     prove sizes_match(@ledger, @trees, @index, @region.layout())
     prove headers_match(@ledger, @trees, @region.words())
-    prove @ledger.is_apart()
     ledger.totals_follow(old @ledger, @ledger, block)
     ledger.liveness_follows(old @ledger, @ledger, block)
   }

@@ -46,7 +46,7 @@ proof fn structures_survive(store: Store, after: Region) {
   claim store.has_structures_in(after)
 
   holdings.stay_listed(store.block_lists, store.region, after)
-  holdings.stay_listed(store.record_lists, store.region, after)
+  holdings.stay_listed(store.record_lists, store.region, after)  // For the same reason.
   claim_tree.stay_in(store.trees, store.region, after)
 }
 
@@ -68,7 +68,7 @@ proof fn lists_survive_trees(store: Store, after: Region, trees: ClaimForest, ad
   claim holdings.are_listed(store.record_lists, after.layout(), after.words())
 
   holdings.stay_listed(store.block_lists, store.region, after)
-  holdings.stay_listed(store.record_lists, store.region, after)
+  holdings.stay_listed(store.record_lists, store.region, after)  // For the same reason.
 }
 
 proof fn survive_block_lists(store: Store, after: Region, added: Chunk) {
